@@ -1,0 +1,3 @@
+# Pottery Clay Biplot
+
+Plots pottery by its chemistry, and matches loose fragments to known workshops.

@@ -1,0 +1,37 @@
+// One cell of the input: how much of an element was found in a sample.
+
+// The customary stand-in for a reading below the detection limit, as a share of that limit.
+pub const substituted_share = 0.65
+
+pub type Amount = F64 where it > 0.0
+
+pub type Reading = measured(Amount) | below_limit(Amount)
+
+// Reads "12.5" or "<0.4". Returns none for anything else, including zero, which has no logarithm.
+pub fn Reading.parse(cell: Str) -> Reading? {
+  claim if result is some(reading) { reading.is_substituted() == cell.starts_with("<") }
+
+  if cell.strip_prefix("<") is some(limit) { return :below_limit(try parse_amount(limit.trim())) }
+  :measured(try parse_amount(cell))
+}
+
+fn parse_amount(text: Str) -> Amount? { Amount.of(try text.to_float()) }
+
+pub fn Reading.is_substituted(self) -> Bool {
+  claim result == (self is not :measured(_))
+
+  self is :below_limit(_)
+}
+
+// The natural logarithm of the amount, or of its stand-in.
+pub fn Reading.log_amount(self) -> F64 {
+  match self {
+    :measured(amount) => amount.ln()
+    :below_limit(limit) => limit.ln() + substituted_share.ln()
+  }
+}
+
+expect Reading.parse("12.5") == :measured(12.5)
+expect Reading.parse(each("<0.4", "< 0.4", "<4e-1")) == :below_limit(0.4)
+expect Reading.parse(each("", "0", "-1", "<", "<0", "<<1", ">5", "n.d.", "nan", "1e999")) is none
+expect Reading.below_limit(10.0).log_amount().is_near(F64(6.5).ln(), 1e-12)

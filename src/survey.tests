@@ -1,0 +1,51 @@
+const header = "sample,workshop,Fe,Al,Cs\n"
+
+fn problem_with(text: Str) -> Text {
+  _ = Survey.parse(text) catch error { return "{error}" }
+  "none"
+}
+
+test "rows and columns are sorted by name, and the readings follow their columns" {
+  survey =
+    Survey.parse(header + "k3,Ridge,1,1,1\nf2,,1,1,1\nk2,Bay,1,1,1\nf1,,1,2,<3\nk1,Ridge,1,1,1")
+  expect survey.elements == ["Al", "Cs", "Fe"]
+  expect survey.groups.map(group => group.name) == ["Bay", "Ridge"]
+  expect survey.groups[1].sherds.map(sherd => sherd.name) == ["k1", "k3"]
+  expect survey.fragments.map(fragment => fragment.name) == ["f1", "f2"]
+  expect survey.fragments[0].readings == [:measured(2.0), :below_limit(3.0), :measured(1.0)]
+  expect survey.fragments.map(fragment => fragment.has_substitutes()) == [true, false]
+}
+
+test "a sample of unknown origin is a fragment, and never a workshop of its own" {
+  survey = Survey.parse(header + "f,{each("", " ", "?", "-", "Unknown", "NA", "n/a")},1,2,3")
+  expect survey.groups.is_empty() and survey.fragments.size == 1
+}
+
+test "a workshop's name ignores case and the spaces around it" {
+  survey = Survey.parse(header + "b, école ,1,2,3\na,École,1,2,3")
+  expect survey.groups.map(group => (group.name, group.sherds.size)) == [("École", 2)]
+}
+
+test "a spreadsheet's export is read" {
+  survey = Survey.parse("\u{feff}Sample,Workshop,Fe,Al,Cs\r\n\"pit 4, rim\",, 1 ,2,3\r\n,,,,\r\n")
+  expect survey.fragments.map(fragment => fragment.name) == ["pit 4, rim"]
+}
+
+test "a bad header is refused" {
+  expect problem_with("") == "line 1: there's no header"
+  expect problem_with(each("sample,workshop,Fe,Al", "sample,Ca,Fe,Al,Cs", "k1,workshop,1,2,3"))
+    == "line 1: the header must be sample,workshop and then at least 3 elements"
+  expect problem_with("sample,workshop,Fe,,Cs") == "line 1: column 4 has no name"
+  expect problem_with("sample,workshop,Fe,Cs,Fe") == "line 1: Fe has two columns"
+}
+
+test "a bad row is refused, with its line" {
+  expect problem_with(header + "a,,1,2") == "line 2: expected 5 cells, but found 4"
+  expect problem_with(header + "a,,1,2,3,5") == "line 2: expected 5 cells, but found 6"
+  expect problem_with(header + ",Bay,1,2,3") == "line 2: the sample has no name"
+  expect problem_with(header + "a,,1,2,3\n\na,Bay,1,2,3") == "line 4: a is already on line 2"
+  expect problem_with(header + "\"a,,1,2,3") == "line 2: a quote isn't closed"
+  cell = each("", "0", "-2", "n.d.")
+  expect problem_with(header + "a,,1,{cell},3")
+    == "line 2: Al is \"{cell}\", not a number above 0 or a limit such as <0.5"
+}
