@@ -1,6 +1,7 @@
 // Reads the conservator's CSV file, which has a row for each sample and a column for each element.
 import csv
 import unicode
+import ./matrix { Vector }
 import ./reading { Reading }
 
 // Two elements have only one ratio between them, which can't fill two axes.
@@ -29,6 +30,14 @@ data Column { element: Text, position: Int }
 data Row { sample: Sample, origin: Text }
 
 pub fn Sample.has_substitutes(self) -> Bool { @readings.any(reading => reading.is_substituted()) }
+
+// Centered log ratios: the logarithm of each amount over the geometric mean of them all. Temper
+// that dilutes every element alike leaves these unchanged.
+pub fn Sample.log_ratios(self) -> Vector {
+  logs = @readings.map(reading => reading.log_amount())
+  mean = matrix.average(logs)
+  logs.map(log => log - mean)
+}
 
 pub fn Survey.parse(text: Str) -> Survey {
   read_survey(text) catch csv.ParseError(error) {

@@ -49,3 +49,10 @@ test "a bad row is refused, with its line" {
   expect problem_with(header + "a,,1,{cell},3")
     == "line 2: Al is \"{cell}\", not a number above 0 or a limit such as <0.5"
 }
+
+test "log ratios compare each element with the geometric mean, whatever the dilution" {
+  fragment = Survey.parse(header + each("f,,4,1,2", "f,,0.4,0.1,0.2", "f,,2.6,<1,1.3")).fragments[0]
+  for i, expected in [0.5, 1.0, 2.0] {
+    expect fragment.log_ratios()[i].exp().is_near(expected, 1e-12)
+  }
+}
