@@ -6,7 +6,9 @@
   a workshop fall within it, so about 1 true member in 20 is left unassigned.
 - **What if a workshop has few sherds?** A full covariance needs about three sherds for each
   element, which few collections have. A smaller workshop is still measured, with the shortfall
-  made up by assuming that its elements vary independently. Its limit is then approximate.
+  made up by assuming that its elements vary independently. Its limit is then approximate, and
+  mostly generous: in noisy simulated clays, workshops of 3 to 12 sherds accepted up to 3 in 100
+  pots that had ten times too much of one element.
 - **Does "never influence the axes" cover their range?** It's taken to. A fragment that falls
   outside the plot is pinned to the edge, and the plot doesn't zoom out for it.
 

@@ -76,3 +76,30 @@ fn rotate_rows(edit matrix: Matrix, p: Int, q: Int, cos: F64, sin: F64) {
 fn rotated(a: F64, b: F64, cos: F64, sin: F64) -> (F64, F64) {
   (cos * a + sin * b, cos * b - sin * a)
 }
+
+// Returns the lower triangle L for which L times its transpose is `matrix`, which has to be
+// positive definite. Row i has i + 1 entries.
+pub fn cholesky(matrix: Matrix) -> Matrix {
+  var lower = Matrix()
+  for i, entries in matrix {
+    var row = solve_lower(lower, entries[..i])
+    remainder = entries[i] - math.dot(row, row)
+    if not (remainder > 0.0) { panic("the matrix is positive definite") }
+    row.push(remainder.sqrt())
+    lower.push(row)
+  }
+
+  lower
+}
+
+// Returns the vector that `lower`, a result of `cholesky`, multiplies into `product`.
+pub fn solve_lower(lower: Matrix, product: [F64]) -> Vector {
+  require lower.size == product.size
+
+  var solution = Vector()
+  for i, row in lower {
+    solution.push((product[i] - math.dot(row[..i], solution)) / row[i])
+  }
+
+  solution
+}

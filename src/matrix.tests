@@ -21,3 +21,9 @@ test "eigenpairs are sorted, orthonormal, and solve their equation" (cells: [[i8
     }
   }
 }
+
+test "a Cholesky factor and a solution, worked by hand" {
+  lower = cholesky([[4.0, 12.0, -16.0], [12.0, 37.0, -43.0], [-16.0, -43.0, 98.0]])
+  expect lower == [[2.0], [6.0, 1.0], [-8.0, 5.0, 3.0]]
+  expect solve_lower(lower, [2.0, 8.0, 11.0]) == [1.0, 2.0, 3.0]
+}

@@ -1,0 +1,82 @@
+// How a workshop's sherds vary in all their log ratios, and how far a fragment lies from them.
+import math
+import ./f_distribution
+import ./matrix { Matrix, Vector }
+
+// With fewer sherds than this, there's no telling how much a workshop varies.
+pub const min_sherds = 3
+
+// The share of a workshop's own pots that should fall within its limit.
+const coverage = 0.95
+
+// The usual rule of thumb for how many sherds a covariance needs.
+const sherds_per_ratio = 3
+
+// No reading is trusted to better than 1%. This also gives a spread to a ratio that's the same in
+// every sherd, as when two elements are always below the detection limit.
+const reading_variance = 0.01 * 0.01
+
+// An element's variance is averaged with the typical element's, which counts as this many sherds.
+// Otherwise a few sherds that agree by chance would turn away the workshop's other pots.
+const typical_weight = 2.0
+
+// `limit` is the greatest distance at which a fragment is a likely match.
+pub type Spread { center: Vector, covariance_root: Matrix, pub readonly limit: F64 }
+
+// Takes the centered log ratios of a workshop's sherds. Returns none if there are too few.
+pub fn Spread.fit(points: [Vector]) -> Spread? {
+  if points.size < min_sherds { return none }
+  center = matrix.centroid(points)
+  ratios = center.size - 1
+  freedom = max(points.size - 1, sherds_per_ratio * ratios)
+  covariance = topped_up_covariance(matrix.scatter(points, center), points.size, freedom)
+  Spread {
+    center,
+    covariance_root: matrix.cholesky(covariance_over_last(covariance)),
+    limit: prediction_limit(points.size, ratios, freedom),
+  }
+}
+
+// The Mahalanobis distance: how many of the workshop's standard deviations away the point is.
+pub fn Spread.distance(self, point: [F64]) -> F64 {
+  offset = over_last(matrix.difference(point, @center))
+  standardized = matrix.solve_lower(@covariance_root, offset)
+  math.dot(standardized, standardized).sqrt()
+}
+
+// A few sherds seem not to vary at all in most directions. So the degrees of freedom that they
+// lack are made up by imagined sherds, whose elements vary as much as theirs, but independently.
+fn topped_up_covariance(scatter: Matrix, sherds: Int, freedom: Int) -> Matrix {
+  elements = scatter.size
+  observed = F64(sherds - 1)
+  typical = matrix.average(List.filled_by(elements, i => scatter[i][i])) / observed
+
+  var covariance = scatter.map(row => row.map(entry => entry / F64(freedom)))
+  for i in 0..elements {
+    variance = (scatter[i][i] + typical_weight * typical) / (observed + typical_weight)
+    before_centering = variance * F64(elements) / F64(elements - 1)
+    covariance[i][i] += before_centering * (1.0 - observed / F64(freedom)) + reading_variance
+  }
+
+  covariance
+}
+
+// Centered log ratios add up to zero, so their covariance has no inverse. Ratios to the last
+// element say the same with one number fewer, and any other element would give the same distances.
+fn over_last(point: [F64]) -> Vector {
+  last = point.size - 1
+  point[..last].map(log => log - point[last])
+}
+
+fn covariance_over_last(covariance: Matrix) -> Matrix {
+  rows = covariance.map(row => over_last(row))
+  last = rows.size - 1
+  rows[..last].map(row => matrix.difference(row, rows[last]))
+}
+
+// Hotelling's T² limit for one new member of the group.
+fn prediction_limit(sherds: Int, ratios: Int, freedom: Int) -> F64 {
+  spare = freedom - ratios + 1
+  t_squared = f_distribution.quantile(coverage, ratios, spare) * F64(freedom * ratios) / F64(spare)
+  (t_squared * (1.0 + 1.0 / F64(sherds))).sqrt()
+}
