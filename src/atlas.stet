@@ -1,0 +1,43 @@
+// All that's learned from the samples of known origin. Fragments are placed on it afterwards.
+import ./axes { Axes, Point }
+import ./outline { Outline }
+import ./spread { Spread }
+import ./survey { Group, Sample }
+
+// An outline's margin, as a share of the width or height of all the sherds, whichever is greater.
+const margin_share = 0.03
+
+pub data Sherd { sample: Sample, point: Point }
+
+// What a workshop covers on the plot, and what it covers in all the elements.
+pub data Territory { outline: Outline, spread: Spread }
+
+// A workshop with too few sherds to measure has no territory.
+pub data Workshop { name: Text, sherds: List<Sherd>, territory: Territory? }
+
+// `low` and `high` are opposite corners of the smallest box that holds every sherd.
+pub data Atlas { axes: Axes, workshops: List<Workshop>, low: Point, high: Point }
+
+pub fn Atlas.fit(groups: [Group]) -> Atlas {
+  ratios = groups.flat_map(group => group.sherds.map(sample => sample.log_ratios()))
+  axes = Axes.fit(ratios)
+  var low = axes.flatten(ratios[0]), high = low
+  for point in ratios.map(each_ratios => axes.flatten(each_ratios)) {
+    low = low.min(point)
+    high = high.max(point)
+  }
+
+  margin = margin_share * (high - low).max_abs_component()
+  workshops = groups.map(group => place_workshop(group, axes, margin))
+  Atlas { axes, workshops, low, high }
+}
+
+fn place_workshop(group: Group, axes: Axes, margin: F64) -> Workshop {
+  sherds = group.sherds.map(sample => Sherd { sample, point: axes.flatten(sample.log_ratios()) })
+  territory = Spread.fit(group.sherds.map(sample => sample.log_ratios())).map(spread => Territory {
+    outline: Outline.around(sherds.map(sherd => sherd.point), margin),
+    spread,
+  })
+
+  Workshop { name: group.name, sherds, territory }
+}

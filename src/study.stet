@@ -1,0 +1,21 @@
+// The whole analysis of a survey, which the picture and the table of distances both show.
+import ./atlas { Atlas }
+import ./finding { Finding }
+import ./survey { Sample, Survey }
+
+pub data Study { elements: List<Text>, atlas: Atlas, findings: List<Finding> }
+
+pub fn Study.of(survey: Survey) -> Study {
+  atlas = Atlas.fit(survey.groups)
+  findings = survey.fragments.map(fragment => Finding.of(fragment, atlas))
+  Study { elements: survey.elements, atlas, findings }
+}
+
+pub fn Study.substituted_elements(self, sample: Sample) -> List<Text> {
+  var names = List<Text>()
+  for index, reading in sample.readings {
+    if reading.is_substituted() { names.push(@elements[index]) }
+  }
+
+  names
+}

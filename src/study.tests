@@ -1,0 +1,65 @@
+import ./finding { Verdict }
+import ./samples { row_like, study_of, valley }
+
+type Amount = Int where 1 <= it <= 1_000_000
+
+fn Study.names(self, fragment: Int, verdict: Verdict) -> Text {
+  @findings[fragment].workshops(verdict).map(index => @atlas.workshops[index].name).join(", ")
+}
+
+test "the valley's fragments are traced to the clays that they were made from" {
+  study = study_of(valley)
+  expect List.filled_by(8, fragment => study.names(fragment, :likely))
+    == ["Harbour", "Hill Kilns", "Red Quarry", "River Bend", "", "", "", ""]
+  expect List.filled_by(8, fragment => study.names(fragment, :lookalike))
+    == ["", "", "", "", "Harbour", "Hill Kilns", "", ""]
+  expect study.substituted_elements(study.findings[2].sample) == ["Cs"]
+}
+
+test "another fragment changes neither the atlas nor the other findings" (amounts: [Amount; 10]) {
+  before = study_of(valley)
+  after = study_of(valley + "F9,,{amounts.map(amount => "{amount}").join(",")}")
+  expect after.atlas == before.atlas
+  expect after.findings[..8] == before.findings
+}
+
+test "a fragment with ten times too much or too little of any element stays unassigned" {
+  var survey = Survey.parse(valley)
+  fragment = each(0..4)
+  edit reading = survey.fragments[fragment].readings[each(0..10)]
+  reading = :measured(reading.log_amount().exp() * each(0.1, 10.0))
+  expect Study.of(survey).names(fragment, :likely) == ""
+}
+
+test "an element's unit changes no distance and no place on the plot" {
+  var survey = Survey.parse(valley)
+  before = Study.of(survey)
+  for edit group in survey.groups {
+    for edit sherd in group.sherds { percent_to_ppm(edit sherd) }
+  }
+
+  for edit fragment in survey.fragments { percent_to_ppm(edit fragment) }
+  for index, after in Study.of(survey).findings {
+    expect (after.point - before.findings[index].point).length() < 1e-9
+    for rank, comparison in before.findings[index].comparisons {
+      expect after.comparisons[rank].distance.is_near(comparison.distance, 1e-9)
+    }
+  }
+}
+
+fn percent_to_ppm(edit sample: Sample) {
+  sample.readings[0] = :measured(sample.readings[0].log_amount().exp() * 10_000.0)
+}
+
+test "a fragment that fits two workshops gets both, nearest first" {
+  twins = List.filled_by(9, i => row_like("HB-0{i + 1}", "T{i}", "Twin")).join("")
+  study = study_of(valley + twins)
+  expect study.names(0, :likely).split_text(", ").sorted() == ["Harbour", "Twin"]
+  expect study.findings[0].comparisons.map(comparison => comparison.remoteness()).is_sorted()
+}
+
+test "a workshop of two sherds is plotted, but nothing is matched to it" {
+  study = study_of(valley + row_like("F7", "A1", "Annex") + row_like("F7", "A2", "Annex"))
+  expect study.atlas.workshops[0].sherds.size == 2 and study.atlas.workshops[0].territory is none
+  expect study.findings[6].comparisons.size == 4 and study.names(6, :likely) == ""
+}
