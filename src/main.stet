@@ -2,28 +2,43 @@
 import cli
 import io
 import system
+import ./distances
+import ./study { Study }
 import ./survey { Survey }
 
 // Plots pottery by its chemistry, and matches loose fragments to known workshops.
 data Options {
   file: cli.File?,  // a CSV file of readings, or standard input if there's none
+  out: cli.File?,   // save to this file instead of printing
 }
 
-Options is cli.Cli { file as "FILE" }
+Options is cli.Cli { file as "FILE", out as "-o --out OUT" }
 
-type Failure = bad_readings(Text) | read_failed(Text) | write_failed(Text)
+type Failure = bad_readings(Text) | read_failed(Text) | write_failed(Text) | out_is_input
 
 fn read_input(file: cli.File?) -> List<u8> {
   reader = io.reader_or_stdin(file?.path())
   reader.read_all()
 }
 
+fn would_overwrite_input(options: Options) -> Bool {
+  options.file is some(file)
+    and options.out is some(out)
+    and io.is_same_file(file.path(), out.path())
+}
+
 fn run(options: Options) {
   input = read_input(options.file) catch error { fail Failure.read_failed("{error}") }
   text = input.utf8() else fail Failure.bad_readings("the readings aren't UTF-8 text")
   survey = Survey.parse(text) catch error { fail Failure.bad_readings("{error}") }
-  output = "{survey.groups.size} workshops, {survey.fragments.size} fragments\n"
-  io.with_stdout(add => add(output)) catch error { fail Failure.write_failed("{error}") }
+  study = Study.of(survey) catch error { fail Failure.bad_readings(error.message) }
+  output = distances.render(study)
+  save(options, output) catch io.Error(error) { fail Failure.write_failed("{error}") }
+}
+
+fn save(options: Options, output: Str) {
+  if would_overwrite_input(options) { fail Failure.out_is_input }
+  io.save_or_print(options.out?.path(), add => add(output))
 }
 
 fn report_error(exit_code: u8, message: Str) -> u8 {
@@ -36,6 +51,7 @@ fn main() -> u8 {
     return match failure {
       :bad_readings(message) => report_error(1, message)
       :read_failed(message) => report_error(2, message)
+      :out_is_input => report_error(2, "--out would overwrite the readings")
       :write_failed(message) => report_error(3, message)
     }
   }

@@ -1,21 +1,44 @@
 // These tests run the real main on a simulated machine.
-import server/scenarios { CommandResult, run_command, write_file }
-
-const readings = "sample,workshop,Fe,Al,Cs\nk1,Bay,1,2,3\nf1,,1,2,3\n"
+import server/scenarios { CommandResult, read_file, run_command, write_file }
+import ./samples { row_like, valley }
 
 fn with_tool(scene: fn()) {
-  scenarios.run(main, autostart: false, files: [("in.csv", readings)], scene)
+  scenarios.run(main, autostart: false, files: [("in.csv", valley)], scene)
 }
 
 fn refusal(exit_code: u8, message: Str) -> CommandResult {
   CommandResult { exit_code, stderr: "clay-biplot: {message}\n" }
 }
 
-test "reads a file or standard input" with scenarios {
+test "reads a file or standard input, and prints or saves" with scenarios {
   with_tool(() => {
-    expect run_command("in.csv") == CommandResult { stdout: "1 workshops, 1 fragments\n" }
-    expect run_command("", input: readings) == run_command("in.csv")
+    printed = run_command("in.csv")
+    expect printed.exit_code == 0 and printed.stderr == ""
+    expect run_command("", input: valley) == printed
+    expect run_command("in.csv -o saved") == CommandResult {}
+    expect read_file("saved") == printed.stdout
     expect run_command("--help").stdout.contains("usage")
+  })
+}
+
+test "the table has a row for each fragment and workshop" with scenarios {
+  with_tool(() => {
+    lines = run_command("", input: valley + row_like("F7", "A1", "Annex")).stdout
+      .lines()
+      .map(line => copy line)
+    expect lines.size == 1 + 8 * 5
+    expect lines[0] == "fragment,workshop,distance,limit,match,substituted"
+    expect lines[5] == "F1 jug handle,Annex,,,too few sherds,"
+    expect lines[11].starts_with("F3 lamp,Red Quarry,") and lines[11].ends_with(",likely,Cs")
+    expect lines[21].starts_with("F5 amphora toe,Harbour,") and lines[21].ends_with(",lookalike,")
+  })
+}
+
+test "the readings are never overwritten, and lost output is reported" with scenarios {
+  with_tool(() => {
+    expect run_command("in.csv -o ./in.csv") == refusal(2, "--out would overwrite the readings")
+    expect read_file("in.csv") == valley
+    expect run_command("in.csv -o missing/out").exit_code == 3
   })
 }
 
@@ -23,6 +46,8 @@ test "input that can't be used is refused" with scenarios {
   with_tool(() => {
     expect run_command("missing") == refusal(2, "\"missing\": no such file or folder")
     expect run_command("", input: "") == refusal(1, "line 1: there's no header")
+    expect run_command("", input: "sample,workshop,Fe,Al,Cs\nf,,1,2,3")
+      == refusal(1, "at least 3 samples of known origin are needed to find two axes")
     write_file("latin.csv", [u8(0xe9)])
     expect run_command("latin.csv") == refusal(1, "the readings aren't UTF-8 text")
   })
