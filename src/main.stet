@@ -3,6 +3,7 @@ import cli
 import io
 import system
 import ./distances
+import ./picture
 import ./study { Study }
 import ./survey { Survey }
 
@@ -10,6 +11,7 @@ import ./survey { Survey }
 data Options {
   file: cli.File?,  // a CSV file of readings, or standard input if there's none
   out: cli.File?,   // save to this file instead of printing
+  distances: Bool,  // make a CSV table of every distance instead of the SVG picture
 }
 
 Options is cli.Cli { file as "FILE", out as "-o --out OUT" }
@@ -32,7 +34,7 @@ fn run(options: Options) {
   text = input.utf8() else fail Failure.bad_readings("the readings aren't UTF-8 text")
   survey = Survey.parse(text) catch error { fail Failure.bad_readings("{error}") }
   study = Study.of(survey) catch error { fail Failure.bad_readings(error.message) }
-  output = distances.render(study)
+  output = if options.distances { distances.render(study) } else { picture.render(study) }
   save(options, output) catch io.Error(error) { fail Failure.write_failed("{error}") }
 }
 

@@ -14,6 +14,7 @@ test "reads a file or standard input, and prints or saves" with scenarios {
   with_tool(() => {
     printed = run_command("in.csv")
     expect printed.exit_code == 0 and printed.stderr == ""
+    expect printed.stdout.starts_with("<svg") and printed.stdout.ends_with("</svg>\n")
     expect run_command("", input: valley) == printed
     expect run_command("in.csv -o saved") == CommandResult {}
     expect read_file("saved") == printed.stdout
@@ -23,7 +24,7 @@ test "reads a file or standard input, and prints or saves" with scenarios {
 
 test "the table has a row for each fragment and workshop" with scenarios {
   with_tool(() => {
-    lines = run_command("", input: valley + row_like("F7", "A1", "Annex")).stdout
+    lines = run_command("--distances", input: valley + row_like("F7", "A1", "Annex")).stdout
       .lines()
       .map(line => copy line)
     expect lines.size == 1 + 8 * 5

@@ -1,0 +1,55 @@
+// The colors and symbols that the picture is drawn with.
+import markup
+import vectors { vec2 }
+import ./frame { Pixel }
+
+pub const ink = "#2b2622"
+pub const muted = "#6f665d"
+pub const paper = "#fffdf9"
+
+// There's no red, which is kept for warnings. Workshops are named on the plot, so colors can
+// repeat.
+const palette: List<Text> = [
+  "#1f6fb2",
+  "#1b8a5a",
+  "#b87400",
+  "#8a4fb0",
+  "#0f8f9e",
+  "#7d5a3c",
+  "#6f7f14",
+  "#43489c",
+]
+
+pub fn workshop_color(workshop: Int) -> Text { palette[workshop % palette.size] }
+
+// A tenth of a pixel is as fine as anyone can see.
+pub fn px(length: F64) -> F64 { length.round_to(1) }
+
+pub fn pair(pixel: Pixel) -> Text { "{px(pixel.x)},{px(pixel.y)}" }
+
+// A symbol is hollow if any of its sample's readings is substituted.
+fn fill(color: Str, is_hollow: Bool) -> Text {
+  if is_hollow { paper } else { color }
+}
+
+pub fn dot(at: Pixel, color: Str, is_hollow: Bool) -> Html {
+  "<circle cx='{px(at.x)}' cy='{px(at.y)}' r='3.4' fill='{fill(color, is_hollow)}' stroke='{color}' stroke-width='1.4'/>"
+}
+
+pub fn line(from: Pixel, to: Pixel, color: Str) -> Html {
+  "<path d='M{pair(from)}L{pair(to)}' stroke='{color}'/>"
+}
+
+pub fn arrow(from: Pixel, to: Pixel) -> Html {
+  // An element that doesn't vary in this plane has an arrow of no length, and so no head.
+  back = (from - to).normalize_or_zero() * 8.0
+  side = back.perpendicular() * 0.35
+  head = "{pair(to)} {pair(to + back + side)} {pair(to + back - side)}"
+  "{line(from, to, "#a39a8f")}<polygon points='{head}' fill='{muted}'/>"
+}
+
+// `anchor` is "start", "middle" or "end". The text is centered on the height of `at`.
+pub fn text(at: Pixel, words: Str, anchor: Str = "start", color: Str = ink) -> Html {
+  baseline = at + vec2(0.0, 4.2)
+  "<text x='{px(baseline.x)}' y='{px(baseline.y)}' text-anchor='{anchor}' fill='{color}'>{words}</text>\n"
+}

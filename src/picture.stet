@@ -1,0 +1,36 @@
+// Puts the whole SVG page together.
+import markup
+import vectors { vec2 }
+import ./frame { Frame }
+import ./marks
+import ./plot
+import ./study { Study }
+
+const width = 1000.0
+
+pub fn render(study: Study) -> Text {
+  view = Frame.around(study.atlas.low, study.atlas.high)
+  height = frame.bottom + 60.0
+  page: Html = """
+    <svg xmlns='http://www.w3.org/2000/svg' width='{width}' height='{height}' viewBox='0 0 {width} {height}' font-family='Helvetica, Arial, sans-serif' font-size='12'>
+    <rect width='100%' height='100%' fill='{marks.paper}'/>
+    {draw_heading(study)}
+    {plot.draw(study, view)}
+    </svg>
+
+    """
+  page.xml()
+}
+
+fn draw_heading(study: Study) -> Html {
+  workshops = study.atlas.workshops
+  sherds = workshops.sum(workshop => workshop.sherds.size)
+  hidden = 100.0 * (1.0 - study.atlas.axes.across.share - study.atlas.axes.up.share)
+  summary = "The axes come from {study.elements.size} elements in {sherds} sherds of "
+    + "{workshops.size.with_noun("known workshop", "known workshops")}. "
+    + "They hide {hidden.abs().to_fixed(1)}% of the variation, so matches are judged on all the elements."
+  """
+    <g font-size='21' font-weight='bold'>{marks.text(vec2(frame.left, 36.0), "Pottery clay biplot")}</g>
+    <g font-size='13'>{marks.text(vec2(frame.left, 62.0), summary, color: marks.muted)}</g>
+    """
+}

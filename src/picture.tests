@@ -1,0 +1,48 @@
+import random
+import ./samples { row_like, study_of, valley }
+
+fn picture_of(text: Str) -> Text { render(study_of(text)) }
+
+// The contents of the group that has this id, up to the next group that has one.
+fn layer(picture: Str, id: Str) -> Text {
+  rest = picture.cut_text("<g id='{id}'").1 else panic("there's no layer {id}")
+  rest.cut_text("<g id=").0
+}
+
+fn line_with(text: Str, words: Str) -> Text {
+  text.lines().first_where(line => line.contains(words)) else panic("no line has {words}")
+}
+
+test "every workshop is outlined, every element has an arrow, and every sherd a dot" {
+  picture = picture_of(valley)
+  expect layer(picture, "outlines").count("<path") == 4
+  expect layer(picture, "arrows").count("<polygon") == 10
+  expect layer(picture, "sherds").count("<circle") == 57
+}
+
+test "a sherd is hollow, and names the element, only if a reading is substituted" {
+  sherds = layer(picture_of(valley), "sherds")
+  for row in valley.lines()[1..58] {
+    drawn = line_with(sherds, "<title>{row.cut(',').0}:")
+    expect drawn.contains("fill='{marks.paper}'") == row.contains("<")
+    expect drawn.contains("substituted: Cs") == row.contains("<")
+  }
+}
+
+test "reordering the rows and the elements' columns changes nothing" (seed: u32) {
+  var rng = random.new(seed), rows = valley.lines(), columns = List.filled_by(12, i => i)
+  rng.shuffle(edit rows[1..])
+  rng.shuffle(edit columns[2..])
+  shuffled = rows.map(row => columns.map(column => row.split(',').list()[column]).join(","))
+  expect picture_of(shuffled.join("\n")) == picture_of(valley)
+}
+
+test "a workshop whose sherds are all alike is outlined by a circle" {
+  copies = List.filled_by(3, i => row_like("F7", "C{i}", "Copies")).join("")
+  expect layer(picture_of(valley + copies), "outlines").count("<circle") == 1
+}
+
+test "a name can't add markup" {
+  picture = picture_of(valley + row_like("F7", "<script>&", "<script>'"))
+  expect not picture.contains("<script") and picture.contains("&lt;script&gt;&amp;")
+}
