@@ -6,6 +6,7 @@ import ./frame { Pixel }
 pub const ink = "#2b2622"
 pub const muted = "#6f665d"
 pub const paper = "#fffdf9"
+pub const warning = "#cc2a1e"
 
 // There's no red, which is kept for warnings. Workshops are named on the plot, so colors can
 // repeat.
@@ -34,6 +35,29 @@ fn fill(color: Str, is_hollow: Bool) -> Text {
 
 pub fn dot(at: Pixel, color: Str, is_hollow: Bool) -> Html {
   "<circle cx='{px(at.x)}' cy='{px(at.y)}' r='3.4' fill='{fill(color, is_hollow)}' stroke='{color}' stroke-width='1.4'/>"
+}
+
+pub fn diamond(at: Pixel, color: Str, is_hollow: Bool) -> Html {
+  corners = [vec2(0.0, -6.5), vec2(6.5, 0.0), vec2(0.0, 6.5), vec2(-6.5, 0.0)]
+  polygon(corners.map(corner => at + corner), color, is_hollow)
+}
+
+// A triangle that points along `heading`.
+pub fn pointer(at: Pixel, heading: Pixel, color: Str, is_hollow: Bool) -> Html {
+  ahead = heading.normalize_or_zero() * 7.5
+  side = ahead.perpendicular() * 0.65
+  polygon([at + ahead, at - ahead + side, at - ahead - side], color, is_hollow)
+}
+
+// A rim of paper sets the shape off from any dots beneath it.
+fn polygon(corners: [Pixel], color: Str, is_hollow: Bool) -> Html {
+  points = corners.map(corner => pair(corner)).join(" ")
+  rim: Html = "<polygon points='{points}' fill='none' stroke='{paper}' stroke-width='4'/>"
+  "{rim}<polygon points='{points}' fill='{fill(color, is_hollow)}' stroke='{color}' stroke-width='1.6'/>"
+}
+
+pub fn warning_ring(at: Pixel) -> Html {
+  "<circle cx='{px(at.x)}' cy='{px(at.y)}' r='11.5' fill='none' stroke='{warning}' stroke-width='2' stroke-dasharray='4 2'/>"
 }
 
 pub fn line(from: Pixel, to: Pixel, color: Str) -> Html {

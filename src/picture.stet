@@ -1,6 +1,7 @@
 // Puts the whole SVG page together.
 import markup
 import vectors { vec2 }
+import ./fragments
 import ./frame { Frame }
 import ./marks
 import ./plot
@@ -16,6 +17,7 @@ pub fn render(study: Study) -> Text {
     <rect width='100%' height='100%' fill='{marks.paper}'/>
     {draw_heading(study)}
     {plot.draw(study, view)}
+    {fragments.draw(study, view)}
     </svg>
 
     """

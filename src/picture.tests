@@ -46,3 +46,32 @@ test "a name can't add markup" {
   picture = picture_of(valley + row_like("F7", "<script>&", "<script>'"))
   expect not picture.contains("<script") and picture.contains("&lt;script&gt;&amp;")
 }
+
+test "each fragment's title gives its finding" {
+  drawn = layer(picture_of(valley), "fragments").split_text("<title>")[1..]
+  expect drawn.map(fragment => fragment.cut('<').0) == [
+    "F1 jug handle: likely Harbour",
+    "F2 bowl rim: likely Hill Kilns",
+    "F3 lamp: likely Red Quarry; substituted: Cs",
+    "F4 cup base: likely River Bend",
+    "F5 amphora toe: unassigned, only looks like Harbour",
+    "F6 lid: unassigned, only looks like Hill Kilns",
+    "F7 tile: unassigned",
+    "F8 flask: unassigned; off the plot; substituted: Cs",
+  ]
+}
+
+test "a fragment's symbol agrees with its title" {
+  drawn = line_with(layer(picture_of(valley), "fragments"), "<title>F{each(1..9)} ")
+  expect drawn.contains(marks.warning) == drawn.contains("only looks like")
+  expect drawn.contains(marks.ink) == drawn.contains("unassigned")
+  expect drawn.contains("fill='{marks.paper}'") == drawn.contains("substituted")
+}
+
+test "even the wildest fragment leaves the drawn atlas as it was" {
+  wild = picture_of(valley + "F9,,1e308,<5e-324,1,1,1,1,1,1,1,1")
+  without = picture_of(valley.lines()[..58].join("\n"))
+  id = each("grid", "outlines", "arrows", "sherds")
+  expect layer(wild, id) == layer(without, id)
+  expect wild.contains("F9: unassigned; off the plot; substituted: Fe")
+}

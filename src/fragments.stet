@@ -1,0 +1,68 @@
+// Draws the fragments over the atlas, and puts their findings into words.
+import markup
+import ./finding { Finding, Verdict }
+import ./frame { Frame, Pixel }
+import ./marks
+import ./plot
+import ./study { Study }
+
+// How far inside the plot's edge a fragment is pinned, if it lies any farther out.
+const pin_inset = 10.0
+
+pub fn draw(study: Study, view: Frame) -> Html {
+  symbols = study.findings.map(finding => draw_fragment(study, finding, view))
+  "<g id='fragments'>{symbols}</g>"
+}
+
+pub data Place { pixel: Pixel, is_pinned: Bool }
+
+// Zooming out for a distant fragment would let it change the axes, so it's pinned to the edge.
+pub fn place(finding: Finding, view: Frame) -> Place {
+  pixel = view.pixel(finding.point)
+  step = pixel - frame.middle()
+  share = frame.steps_to_edge(frame.middle(), step, pin_inset)
+  if share >= 1.0 { return Place { pixel, is_pinned: false } }
+  Place { pixel: frame.middle() + step * share, is_pinned: true }
+}
+
+fn draw_fragment(study: Study, finding: Finding, view: Frame) -> Html {
+  at = place(finding, view)
+  title = "{finding.sample.name}: {conclusion(study, finding)}{remarks(study, finding, view)}"
+  "<g><title>{title}</title>{symbol(finding, at)}</g>\n"
+}
+
+pub fn symbol(finding: Finding, at: Place) -> Html {
+  is_hollow = finding.sample.has_substitutes()
+  shape = if at.is_pinned {
+    marks.pointer(at.pixel, at.pixel - frame.middle(), color(finding), is_hollow)
+  } else {
+    marks.diamond(at.pixel, color(finding), is_hollow)
+  }
+
+  if is_lookalike(finding) { "{marks.warning_ring(at.pixel)}{shape}" } else { shape }
+}
+
+pub fn is_lookalike(finding: Finding) -> Bool { not finding.workshops(:lookalike).is_empty() }
+
+// Only a likely match takes a workshop's color.
+pub fn color(finding: Finding) -> Text {
+  finding.workshops(:likely).first().map(workshop => marks.workshop_color(workshop)) else marks.ink
+}
+
+// Such as "likely Harbour" or "unassigned, only looks like Harbour".
+pub fn conclusion(study: Study, finding: Finding) -> Text {
+  likely = names(study, finding, :likely)
+  assignment = if likely.is_empty() { "unassigned" } else { "likely {likely.join(" or ")}" }
+  if not is_lookalike(finding) { return assignment }
+  "{assignment}, only looks like {names(study, finding, :lookalike).join(" and ")}"
+}
+
+// What else a reader should know, to follow the conclusion. It may be empty.
+pub fn remarks(study: Study, finding: Finding, view: Frame) -> Text {
+  pinned = if place(finding, view).is_pinned { "; off the plot" } else { "" }
+  pinned + plot.substitution_note(study, finding.sample)
+}
+
+fn names(study: Study, finding: Finding, verdict: Verdict) -> List<Text> {
+  finding.workshops(verdict).map(workshop => study.atlas.workshops[workshop].name)
+}
