@@ -51,10 +51,17 @@ pub fn color(finding: Finding) -> Text {
 
 // Such as "likely Harbour" or "unassigned, only looks like Harbour".
 pub fn conclusion(study: Study, finding: Finding) -> Text {
+  if not is_lookalike(finding) { return assignment(study, finding) }
+  "{assignment(study, finding)}, {warning(study, finding)}"
+}
+
+pub fn assignment(study: Study, finding: Finding) -> Text {
   likely = names(study, finding, :likely)
-  assignment = if likely.is_empty() { "unassigned" } else { "likely {likely.join(" or ")}" }
-  if not is_lookalike(finding) { return assignment }
-  "{assignment}, only looks like {names(study, finding, :lookalike).join(" and ")}"
+  if likely.is_empty() { "unassigned" } else { "likely {likely.join(" or ")}" }
+}
+
+pub fn warning(study: Study, finding: Finding) -> Text {
+  "only looks like {names(study, finding, :lookalike).join(" and ")}"
 }
 
 // What else a reader should know, to follow the conclusion. It may be empty.

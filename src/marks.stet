@@ -77,3 +77,5 @@ pub fn text(at: Pixel, words: Str, anchor: Str = "start", color: Str = ink) -> H
   baseline = at + vec2(0.0, 4.2)
   "<text x='{px(baseline.x)}' y='{px(baseline.y)}' text-anchor='{anchor}' fill='{color}'>{words}</text>\n"
 }
+
+pub fn bold(text: Html) -> Html { "<g font-weight='bold'>{text}</g>" }

@@ -1,16 +1,35 @@
 // The line around a workshop on the plot: the convex hull of its sherds, with a rounded margin.
+import math { tau }
+import vectors { vec2 }
 import ./axes { Point }
 
+// How many straight pieces make up a full turn of the border.
+const pieces_per_turn = 60
+
 // `corners` run counterclockwise. There are only one or two if the sherds lie on a point or a line.
-pub type Outline { pub readonly corners: List<Point>, pub readonly margin: F64 }
+pub type Outline { corners: List<Point>, pub readonly margin: F64 }
 
 pub fn Outline.around(points: [Point], margin: F64) -> Outline {
   require points.size > 0
 
+  Outline { corners: hull(points), margin }
+}
+
+// The outer edge of the margin, as a polygon.
+pub fn Outline.border(self) -> List<Point> {
+  circle = List.filled_by(pieces_per_turn, i => {
+    angle = tau * F64(i) / F64(pieces_per_turn)
+    vec2(angle.cos(), angle.sin()) * @margin
+  })
+
+  hull(@corners.flat_map(corner => circle.map(offset => corner + offset)))
+}
+
+fn hull(points: [Point]) -> List<Point> {
   var ordered = points.sorted_by(point => (point.x, point.y))
   ordered.dedup()
-  if ordered.size == 1 { return Outline { corners: ordered, margin } }
-  Outline { corners: half_hull(ordered) + half_hull(ordered.reversed()), margin }
+  if ordered.size == 1 { return ordered }
+  half_hull(ordered) + half_hull(ordered.reversed())
 }
 
 // One side of Andrew's monotone chain, without its last point, where the other side begins.
@@ -28,12 +47,12 @@ fn half_hull(points: [Point]) -> List<Point> {
   chain
 }
 
-pub fn Outline.sides(self) -> List<(Point, Point)> {
-  List.filled_by(@corners.size, i => (@corners[i], @corners[(i + 1) % @corners.size]))
+pub fn sides_of(polygon: [Point]) -> List<(Point, Point)> {
+  List.filled_by(polygon.size, i => (polygon[i], polygon[(i + 1) % polygon.size]))
 }
 
 pub fn Outline.contains(self, point: Point) -> Bool {
-  sides = @sides()
+  sides = sides_of(@corners)
   sides.all(((from, to)) => is_left_of(point, from, to))
     or sides.any(((from, to)) => distance_to_side(point, from, to) <= @margin)
 }

@@ -1,5 +1,3 @@
-import vectors { vec2 }
-
 // With so few places, points often coincide or line up.
 type Coordinate = Int where 0 <= it <= 4
 type Places = List<(Coordinate, Coordinate)> where it.size > 0
@@ -32,5 +30,16 @@ test "an outline holds its sherds and what's between them, and nothing beyond" (
     heading = vec2((F64(turn) / 2.0).cos(), (F64(turn) / 2.0).sin())
     farthest = points.max_by(point => point.dot(heading)) else panic("there's a point")
     expect not outline.contains(farthest + heading * 0.02)
+  }
+}
+
+test "the border that's drawn is the edge of what the outline contains" (places: Places) {
+  outline = Outline.around(points_at(places), 0.5)
+  for (from, to) in sides_of(outline.border()) {
+    // Rounding can leave a side too short to have a direction.
+    if (to - from).length() < 1e-9 { continue }
+    nudge = (from - to).perpendicular().normalize_or_zero() * 0.001
+    expect outline.contains(from.mix(to, 0.5) - nudge)
+    expect not outline.contains(from.mix(to, 0.5) + nudge)
   }
 }

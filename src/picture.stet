@@ -3,6 +3,7 @@ import markup
 import vectors { vec2 }
 import ./fragments
 import ./frame { Frame }
+import ./labels
 import ./marks
 import ./plot
 import ./study { Study }
@@ -11,6 +12,7 @@ const width = 1000.0
 
 pub fn render(study: Study) -> Text {
   view = Frame.around(study.atlas.low, study.atlas.high)
+  labeling = labels.draw(study, view)
   height = frame.bottom + 60.0
   page: Html = """
     <svg xmlns='http://www.w3.org/2000/svg' width='{width}' height='{height}' viewBox='0 0 {width} {height}' font-family='Helvetica, Arial, sans-serif' font-size='12'>
@@ -18,6 +20,7 @@ pub fn render(study: Study) -> Text {
     {draw_heading(study)}
     {plot.draw(study, view)}
     {fragments.draw(study, view)}
+    {labeling.drawn}{draw_omissions(labeling.omitted)}
     </svg>
 
     """
@@ -35,4 +38,10 @@ fn draw_heading(study: Study) -> Html {
     <g font-size='21' font-weight='bold'>{marks.text(vec2(frame.left, 36.0), "Pottery clay biplot")}</g>
     <g font-size='13'>{marks.text(vec2(frame.left, 62.0), summary, color: marks.muted)}</g>
     """
+}
+
+fn draw_omissions(omitted: Int) -> Html {
+  if omitted == 0 { return "" }
+  words = "No room for {omitted.with_noun("label", "labels")}"
+  marks.text(vec2(frame.right, frame.bottom + 35.0), words, "end", marks.muted)
 }

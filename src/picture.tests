@@ -15,7 +15,7 @@ fn line_with(text: Str, words: Str) -> Text {
 
 test "every workshop is outlined, every element has an arrow, and every sherd a dot" {
   picture = picture_of(valley)
-  expect layer(picture, "outlines").count("<path") == 4
+  expect layer(picture, "outlines").count("<polygon") == 4
   expect layer(picture, "arrows").count("<polygon") == 10
   expect layer(picture, "sherds").count("<circle") == 57
 }
@@ -37,9 +37,9 @@ test "reordering the rows and the elements' columns changes nothing" (seed: u32)
   expect picture_of(shuffled.join("\n")) == picture_of(valley)
 }
 
-test "a workshop whose sherds are all alike is outlined by a circle" {
+test "a workshop whose sherds are all alike is still outlined" {
   copies = List.filled_by(3, i => row_like("F7", "C{i}", "Copies")).join("")
-  expect layer(picture_of(valley + copies), "outlines").count("<circle") == 1
+  expect layer(picture_of(valley + copies), "outlines").count("<polygon") == 5
 }
 
 test "a name can't add markup" {
@@ -74,4 +74,26 @@ test "even the wildest fragment leaves the drawn atlas as it was" {
   id = each("grid", "outlines", "arrows", "sherds")
   expect layer(wild, id) == layer(without, id)
   expect wild.contains("F9: unassigned; off the plot; substituted: Fe")
+}
+
+test "the plot names each element, workshop, fragment and finding" {
+  picture = picture_of(valley)
+  words = each(
+    "Cs",
+    "Ti",
+    "Red Quarry",
+    "F1 jug handle",
+    "likely Harbour",
+    "only looks like Harbour",
+    "unassigned",
+  )
+  expect layer(picture, "labels").contains(">{words}</text>")
+  expect not picture.contains("No room")
+}
+
+test "a crowded plot says how many labels it left out, and keeps the warnings" {
+  picture = picture_of(valley + List.filled_by(100, i => row_like("F1", "Copy {i}", "")).join(""))
+  drawn = layer(picture, "labels")
+  expect drawn.contains(">only looks like Harbour</text>")
+  expect picture.contains("No room for {10 + 4 + 108 - drawn.count("font-weight")} labels")
 }

@@ -4,7 +4,7 @@ import vectors { vec2 }
 import ./atlas { Sherd }
 import ./axes { Axis }
 import ./frame { Frame, Pixel, bottom, left, right, top }
-import ./marks { muted, pair, px }
+import ./marks { muted }
 import ./outline { Outline }
 import ./study { Study }
 import ./survey { Sample }
@@ -86,25 +86,9 @@ fn axis_title(ordinal: Str, axis: Axis) -> Text {
   "{ordinal} axis: {(100.0 * axis.share).to_fixed(1)}% of the variation in log ratios"
 }
 
-// Each side is moved outward by the margin, and an arc around each corner joins it to the next.
 fn draw_outline(outline: Outline, view: Frame, color: Str) -> Html {
-  radius = outline.margin * view.scale
-  if outline.corners is [only] {
-    center = view.pixel(only)
-    return "<circle cx='{px(center.x)}' cy='{px(center.y)}' r='{px(radius)}' fill='{color}' stroke='{color}'/>\n"
-  }
-
-  sides = outline.sides().map(((from, to)) => {
-    outward = (from - to).perpendicular().normalize_or_zero() * outline.margin
-    (pair(view.pixel(from + outward)), pair(view.pixel(to + outward)))
-  })
-
-  var path = "M{sides[0].0}"
-  for index, (_, end) in sides {
-    path.add("L{end}A{px(radius)},{px(radius)} 0 0 0 {sides[(index + 1) % sides.size].0}")
-  }
-
-  "<path d='{path}Z' fill='{color}' stroke='{color}'/>\n"
+  points = outline.border().map(point => marks.pair(view.pixel(point))).join(" ")
+  "<polygon points='{points}' fill='{color}' stroke='{color}'/>\n"
 }
 
 fn draw_sherd(study: Study, sherd: Sherd, workshop: Str, view: Frame, color: Str) -> Html {

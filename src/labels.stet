@@ -1,0 +1,146 @@
+// Names the workshops, the elements and the fragments on the plot.
+import markup
+import vectors { vec2 }
+import ./atlas { Workshop }
+import ./finding { Finding }
+import ./fragments
+import ./frame { Frame, Pixel }
+import ./label_space { Area, LabelSpace, Target }
+import ./lettering { line_height }
+import ./marks
+import ./outline
+import ./plot
+import ./study { Study }
+
+const max_label_width = 190.0
+
+// A label that's farther than this from its symbol is tied to it by a line.
+const max_untied_gap = 9.0
+
+data Line { words: Text, color: Text }
+
+// The first line is a name, and is bold.
+data Label { target: Target, lines: List<Line> }
+
+// `omitted` counts the labels that there was no room for.
+pub data Labeling { drawn: Html, omitted: Int }
+
+pub fn draw(study: Study, view: Frame) -> Labeling {
+  var space = space_around_symbols(study, view), drawn = List<Html>(), omitted = 0
+  for label in labels_by_priority(study, view) {
+    widest = label.lines.map(line => lettering.width(line.words)).max() else panic("there's a name")
+    size = vec2(widest + 4.0, F64(label.lines.size) * line_height)
+    if space.find_room(label.target, size) is some(area) {
+      drawn.push(draw_label(label, area, edit space))
+    } else {
+      omitted += 1
+    }
+  }
+
+  Labeling { drawn: "<g id='labels'>{drawn}</g>", omitted }
+}
+
+fn Line.new(words: Str, color: Str) -> Line {
+  Line { words: lettering.shortened(words, max_label_width), color }
+}
+
+fn space_around_symbols(study: Study, view: Frame) -> LabelSpace {
+  var space = LabelSpace.new()
+  for workshop in study.atlas.workshops {
+    if workshop.territory is some(territory) {
+      for (from, to) in outline.sides_of(territory.outline.border()) {
+        space.reserve_line(view.pixel(from), view.pixel(to))
+      }
+    }
+
+    for sherd in workshop.sherds {
+      space.reserve(Area.around(view.pixel(sherd.point), vec2(7.0, 7.0)))
+    }
+  }
+
+  for finding in study.findings {
+    target = fragment_target(finding, view)
+    space.reserve(Area.around(target.center, vec2(1.5, 1.5) * target.radius))
+  }
+
+  for tip in plot.arrow_tips(study, view) { space.reserve_line(plot.origin(view), tip) }
+  space
+}
+
+fn labels_by_priority(study: Study, view: Frame) -> List<Label> {
+  var labels = List<Label>()
+  for index, tip in plot.arrow_tips(study, view) {
+    target = Target { center: tip, radius: 3.0, heading: tip - plot.origin(view) }
+    labels.push(Label { target, lines: [Line(study.elements[index], marks.muted)] })
+  }
+
+  for index, workshop in study.atlas.workshops {
+    target = workshop_target(workshop, view)
+    labels.push(Label { target, lines: [Line(workshop.name, marks.workshop_color(index))] })
+  }
+
+  // Findings that could mislead come first, and those that say least come last.
+  ranked = study.findings.sorted_by(finding => {
+    (not fragments.is_lookalike(finding), finding.workshops(:likely).is_empty())
+  })
+
+  labels + ranked.map(finding => fragment_label(study, finding, view))
+}
+
+// A workshop is named above its highest sherd.
+fn workshop_target(workshop: Workshop, view: Frame) -> Target {
+  highest = workshop.sherds.max_by(sherd => sherd.point.y) else panic("a workshop has a sherd")
+  radius = if workshop.territory is some(territory) {
+    territory.outline.margin * view.scale + 2.0
+  } else {
+    5.0
+  }
+
+  Target { center: view.pixel(highest.point), radius, heading: vec2(0.0, -1.0) }
+}
+
+fn fragment_target(finding: Finding, view: Frame) -> Target {
+  radius = if fragments.is_lookalike(finding) { 13.0 } else { 8.0 }
+  Target { center: fragments.place(finding, view).pixel, radius, heading: vec2(1.0, 0.0) }
+}
+
+fn fragment_label(study: Study, finding: Finding, view: Frame) -> Label {
+  color = fragments.color(finding)
+  var lines: List<Line> = [
+    Line(finding.sample.name, color),
+    Line(fragments.assignment(study, finding), color),
+  ]
+  if fragments.is_lookalike(finding) {
+    lines.push(Line(fragments.warning(study, finding), marks.warning))
+  }
+
+  Label { target: fragment_target(finding, view), lines }
+}
+
+fn draw_label(label: Label, area: Area, edit space: LabelSpace) -> Html {
+  var parts = List<Html>()
+  center = label.target.center
+  end = area.nearest_to(center)
+  if (end - center).length() > label.target.radius + max_untied_gap {
+    start = center + (end - center).normalize_or_zero() * label.target.radius
+    space.reserve_line(start, end)
+    parts.push("<g stroke-width='0.7'>{marks.line(start, end, label.lines[0].color)}</g>")
+  }
+
+  // The text keeps to the side that's nearest its symbol, since its width is only an estimate.
+  (x, anchor) = if center.x <= area.low.x {
+    (area.low.x + 2.0, "start")
+  } else if center.x >= area.high.x {
+    (area.high.x - 2.0, "end")
+  } else {
+    (area.center().x, "middle")
+  }
+
+  for index, line in label.lines {
+    y = area.low.y + (F64(index) + 0.5) * line_height
+    text = marks.text(vec2(x, y), line.words, anchor, line.color)
+    parts.push(if index == 0 { marks.bold(text) } else { text })
+  }
+
+  "{parts}"
+}
