@@ -3,6 +3,7 @@ import markup
 import vectors { vec2 }
 import ./fragments
 import ./frame { Frame }
+import ./key
 import ./labels
 import ./marks
 import ./plot
@@ -13,7 +14,8 @@ const width = 1000.0
 pub fn render(study: Study) -> Text {
   view = Frame.around(study.atlas.low, study.atlas.high)
   labeling = labels.draw(study, view)
-  height = frame.bottom + 60.0
+  legend = key.draw(study, frame.bottom + 56.0)
+  height = legend.bottom + 24.0
   page: Html = """
     <svg xmlns='http://www.w3.org/2000/svg' width='{width}' height='{height}' viewBox='0 0 {width} {height}' font-family='Helvetica, Arial, sans-serif' font-size='12'>
     <rect width='100%' height='100%' fill='{marks.paper}'/>
@@ -21,6 +23,7 @@ pub fn render(study: Study) -> Text {
     {plot.draw(study, view)}
     {fragments.draw(study, view)}
     {labeling.drawn}{draw_omissions(labeling.omitted)}
+    {legend.drawn}
     </svg>
 
     """

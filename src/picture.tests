@@ -97,3 +97,11 @@ test "a crowded plot says how many labels it left out, and keeps the warnings" {
   expect drawn.contains(">only looks like Harbour</text>")
   expect picture.contains("No room for {10 + 4 + 108 - drawn.count("font-weight")} labels")
 }
+
+test "the key mentions substitutes and unmeasured workshops only if there are some" {
+  plain = layer(picture_of(valley.replace("<", "")), "key")
+  expect not plain.contains("Hollow") and not plain.contains("Fewer than")
+  full = layer(picture_of(valley + "A1,Annex,8,4,<5,2,0.5,800,140,70,110,4"), "key")
+  expect full.contains("substituted by 0.65 times that limit (Ca, Cs)<")
+  expect full.contains("Fewer than 3 sherds, so not outlined or measured: Annex<")
+}

@@ -19,3 +19,10 @@ pub fn Study.substituted_elements(self, sample: Sample) -> List<Text> {
 
   names
 }
+
+// The elements that are substituted in any sherd or fragment.
+pub fn Study.elements_with_substitutes(self) -> List<Text> {
+  sherds = @atlas.workshops.flat_map(workshop => workshop.sherds.map(sherd => sherd.sample))
+  samples = sherds + @findings.map(finding => finding.sample)
+  Set.of(samples.flat_map(sample => @substituted_elements(sample))).keys().sorted()
+}

@@ -1,0 +1,83 @@
+// The key under the plot, which explains its symbols.
+import markup
+import vectors { vec2 }
+import ./frame { Pixel }
+import ./lettering
+import ./marks { ink, muted }
+import ./reading
+import ./spread
+import ./study { Study }
+
+const row_height = 26.0
+const columns = 3
+
+// `bottom` is where the next part of the page can begin.
+pub data Section { drawn: Html, bottom: F64 }
+
+table Entry  | words: Str {
+  sherd      | "Sherd of known origin"
+  likely     | "Likely match, in its workshop's color"
+  lookalike  | "Only looks close: a trick of the flattening"
+  arrow      | "Direction in which an element's share rises"
+  unassigned | "Unassigned fragment"
+  pinned     | "Fragment that lies off the plot, this way"
+}
+
+pub fn draw(study: Study, top: F64) -> Section {
+  var parts = List<Html>()
+  for index, entry in Entry.all {
+    at = symbol_place(top, index / columns, index % columns)
+    parts.push("{symbol(entry, at)}{caption(at, entry.words)}")
+  }
+
+  var row = Entry.all.size.ceil_div(columns)
+  for (drawn_symbol, words) in notes(study) {
+    at = symbol_place(top, row, 0)
+    parts.push("<g transform='translate({marks.pair(at)})'>{drawn_symbol}</g>{caption(at, words)}")
+    row += 1
+  }
+
+  Section { drawn: "<g id='key'>{parts}</g>", bottom: top + F64(row) * row_height }
+}
+
+fn symbol_place(top: F64, row: Int, column: Int) -> Pixel {
+  column_width = (frame.right - frame.left) / F64(columns)
+  vec2(frame.left + 12.0 + F64(column) * column_width, top + (F64(row) + 0.5) * row_height)
+}
+
+fn caption(at: Pixel, words: Str) -> Html {
+  start = at + vec2(20.0, 0.0)
+  marks.text(start, lettering.shortened(words, frame.right - start.x))
+}
+
+fn symbol(entry: Entry, at: Pixel) -> Html {
+  match entry {
+    :sherd => marks.dot(at, marks.workshop_color(0), false)
+    :likely => marks.diamond(at, marks.workshop_color(0), false)
+    :lookalike => "{marks.warning_ring(at)}{marks.diamond(at, ink, false)}"
+    :arrow => marks.arrow(at - vec2(11.0, 0.0), at + vec2(11.0, 0.0))
+    :unassigned => marks.diamond(at, ink, false)
+    :pinned => marks.pointer(at, vec2(1.0, 0.0), ink, false)
+  }
+}
+
+// The entries that only some surveys need. Each symbol is drawn around (0, 0).
+fn notes(study: Study) -> List<(Html, Text)> {
+  var entries = List<(Html, Text)>()
+  substituted = study.elements_with_substitutes()
+  if not substituted.is_empty() {
+    hollow: Html =
+      "{marks.dot(vec2(-8.0, 0.0), muted, true)}{marks.diamond(vec2(6.0, 0.0), muted, true)}"
+    words = "Hollow: a reading below the detection limit was substituted by "
+      + "{reading.substituted_share} times that limit ({substituted.join(", ")})"
+    entries.push((hollow, words))
+  }
+
+  for index, workshop in study.atlas.workshops {
+    if workshop.territory is not none { continue }
+    words = "Fewer than {spread.min_sherds} sherds, so not outlined or measured: {workshop.name}"
+    entries.push((marks.dot(vec2(0.0, 0.0), marks.workshop_color(index), false), words))
+  }
+
+  entries
+}
