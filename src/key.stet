@@ -3,16 +3,13 @@ import markup
 import vectors { vec2 }
 import ./frame { Pixel }
 import ./lettering
-import ./marks { ink, muted }
+import ./marks { Section, ink, muted }
 import ./reading
 import ./spread
 import ./study { Study }
 
 const row_height = 26.0
 const columns = 3
-
-// `bottom` is where the next part of the page can begin.
-pub data Section { drawn: Html, bottom: F64 }
 
 table Entry  | words: Str {
   sherd      | "Sherd of known origin"

@@ -21,6 +21,9 @@ const palette: List<Text> = [
   "#43489c",
 ]
 
+// `bottom` is where the next part of the page can begin.
+pub data Section { drawn: Html, bottom: F64 }
+
 pub fn workshop_color(workshop: Int) -> Text { palette[workshop % palette.size] }
 
 // A tenth of a pixel is as fine as anyone can see.

@@ -5,6 +5,7 @@ import ./fragments
 import ./frame { Frame }
 import ./key
 import ./labels
+import ./ledger
 import ./marks
 import ./plot
 import ./study { Study }
@@ -15,7 +16,8 @@ pub fn render(study: Study) -> Text {
   view = Frame.around(study.atlas.low, study.atlas.high)
   labeling = labels.draw(study, view)
   legend = key.draw(study, frame.bottom + 56.0)
-  height = legend.bottom + 24.0
+  listing = ledger.draw(study, view, legend.bottom + 12.0)
+  height = listing.bottom + 20.0
   page: Html = """
     <svg xmlns='http://www.w3.org/2000/svg' width='{width}' height='{height}' viewBox='0 0 {width} {height}' font-family='Helvetica, Arial, sans-serif' font-size='12'>
     <rect width='100%' height='100%' fill='{marks.paper}'/>
@@ -24,6 +26,7 @@ pub fn render(study: Study) -> Text {
     {fragments.draw(study, view)}
     {labeling.drawn}{draw_omissions(labeling.omitted)}
     {legend.drawn}
+    {listing.drawn}
     </svg>
 
     """

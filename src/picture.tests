@@ -105,3 +105,16 @@ test "the key mentions substitutes and unmeasured workshops only if there are so
   expect full.contains("substituted by 0.65 times that limit (Ca, Cs)<")
   expect full.contains("Fewer than 3 sherds, so not outlined or measured: Annex<")
 }
+
+test "the list gives each fragment's finding, and its distance from every workshop" {
+  listing = layer(picture_of(valley), "ledger")
+  expect listing.contains(">F5 amphora toe: unassigned, only looks like Harbour<")
+  expect listing.contains(">Nearest is Red Quarry, at 3.19 (limit 5.75); substituted: Cs<")
+  expect listing.count("<title>") == 8 * 4
+  expect not picture_of(valley.lines()[..58].join("\n")).contains("ledger")
+}
+
+test "with no workshop to measure, fragments are listed as unassigned" {
+  picture = picture_of("sample,workshop,A,B,C\na,X,1,2,3\nb,Y,3,1,2\nc,Z,2,3,1\nf,,1,2,3")
+  expect picture.contains(">f: unassigned<") and picture.contains("No workshop has enough sherds")
+}

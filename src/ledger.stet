@@ -1,0 +1,106 @@
+// The list under the key. It has a row for each fragment, with its finding in words, and a strip
+// that shows its distance from every workshop.
+import markup
+import vectors { vec2 }
+import ./finding { Comparison, Finding }
+import ./fragments { Place }
+import ./frame { Frame }
+import ./lettering
+import ./marks { Section, muted }
+import ./study { Study }
+
+const heading_height = 46.0
+const row_height = 38.0
+const words_left = frame.left + 32.0
+const strip_left = 660.0
+const strip_right = frame.right - 12.0
+
+// The strip is logarithmic, and runs between these multiples of a workshop's limit. Anything nearer
+// or farther is drawn at its end.
+const nearest_shown = 0.25
+const farthest_shown = 16.0
+
+pub fn draw(study: Study, view: Frame, top: F64) -> Section {
+  if study.findings.is_empty() { return Section { drawn: "", bottom: top } }
+  rows_top = top + heading_height
+  bottom = rows_top + F64(study.findings.size) * row_height
+  var rows = List<Html>()
+  for index, finding in study.findings {
+    rows.push(draw_row(study, finding, view, rows_top + F64(index) * row_height))
+  }
+
+  Section { drawn: "<g id='ledger'>{draw_heading(rows_top, bottom)}{rows}</g>", bottom }
+}
+
+fn strip_position(remoteness: F64) -> F64 {
+  share = (remoteness.clamp(nearest_shown, farthest_shown) / nearest_shown).ln()
+    / (farthest_shown / nearest_shown).ln()
+  strip_left + share * (strip_right - strip_left)
+}
+
+fn draw_heading(rows_top: F64, bottom: F64) -> Html {
+  title = marks.text(vec2(frame.left, rows_top - 12.0), "Fragments")
+  caption = marks.text(
+    vec2(strip_left - 12.0, rows_top - 29.0),
+    "Distance from each workshop, on all the elements",
+  )
+  ticks = [
+    (0.5, "match"),
+    (1.0, "limit"),
+    (2.0, "2×"),
+    (4.0, "4×"),
+    (8.0, "8×"),
+    (farthest_shown, "16×+"),
+  ].map(
+    ((remoteness, words)) => marks.text(
+      vec2(strip_position(remoteness), rows_top - 11.0),
+      words,
+      "middle",
+      muted,
+    )
+  )
+  limit = marks.px(strip_position(1.0))
+  """
+    <g font-size='15'>{marks.bold(title)}</g>{marks.bold(caption)}{ticks}
+    <path d='M{strip_left - 12.0},{rows_top}H{limit}V{bottom}H{strip_left - 12.0}Z' fill='#f2ede2'/>
+    {marks.line(vec2(limit, rows_top), vec2(limit, bottom), muted)}
+    """
+}
+
+fn draw_row(study: Study, finding: Finding, view: Frame, top: F64) -> Html {
+  middle = top + row_height / 2.0
+  rule = marks.line(vec2(frame.left, top), vec2(frame.right, top), "#e2dacd")
+  symbol =
+    fragments.symbol(finding, Place { pixel: vec2(frame.left + 12.0, middle), is_pinned: false })
+  room = strip_left - 20.0 - words_left
+  summary =
+    "{lettering.shortened(finding.sample.name, room / 2.0)}: {fragments.conclusion(study, finding)}"
+  details = nearest(study, finding) + fragments.remarks(study, finding, view)
+  upper = marks.text(vec2(words_left, middle - 7.5), lettering.shortened(summary, room))
+  lower =
+    marks.text(vec2(words_left, middle + 7.5), lettering.shortened(details, room), color: muted)
+
+  // The nearest is drawn last, so that nothing hides it.
+  dots = finding.comparisons.reversed().map(comparison => draw_distance(study, comparison, middle))
+  "{rule}{symbol}{marks.bold(upper)}{lower}{dots}\n"
+}
+
+fn nearest(study: Study, finding: Finding) -> Text {
+  comparison = finding.comparisons.first() else return "No workshop has enough sherds to measure"
+  "Nearest is {measurement(study, comparison)}"
+}
+
+fn measurement(study: Study, comparison: Comparison) -> Text {
+  name = study.atlas.workshops[comparison.workshop].name
+  "{name}, at {comparison.distance.to_fixed(2)} (limit {comparison.limit.to_fixed(2)})"
+}
+
+fn draw_distance(study: Study, comparison: Comparison, y: F64) -> Html {
+  at = vec2(strip_position(comparison.remoteness()), y)
+  ring: Html = if comparison.verdict is :lookalike { marks.warning_ring(at) } else { "" }
+  dot = marks.dot(at, marks.workshop_color(comparison.workshop), false)
+  "<g><title>{measurement(study, comparison)}</title>{ring}{dot}</g>"
+}
+
+expect strip_position(each(0.0, 0.25)) == strip_left
+expect strip_position(each(16.0, 1e9)) == strip_right
