@@ -1,5 +1,5 @@
 // What the program concludes about one fragment.
-import ./atlas { Atlas, Territory }
+import ./atlas { Atlas, Territory, Workshop }
 import ./axes { Point }
 import ./survey { Sample }
 
@@ -21,11 +21,55 @@ table verdict(is_within_limit: Bool, is_inside_outline: Bool) -> Verdict {
   false | false => :apart
 }
 
+spec fn is_close(sample: Sample, workshop: Workshop) -> Bool {
+  workshop.territory is some(territory)
+    and territory.spread.distance(sample.log_ratios()) <= territory.spread.limit
+}
+
+spec fn looks_close(point: Point, workshop: Workshop) -> Bool {
+  workshop.territory is some(territory) and territory.outline.contains(point)
+}
+
+spec fn is_right(
+  comparison: Comparison,
+  sample: Sample,
+  point: Point,
+  workshops: [Workshop],
+) -> Bool {
+  workshop = workshops.get(comparison.workshop) else return false
+  (comparison.verdict is :likely) == is_close(sample, workshop)
+    and (comparison.verdict is :lookalike)
+      == (looks_close(point, workshop) and not is_close(sample, workshop))
+}
+
 pub fn Finding.of(sample: Sample, atlas: Atlas) -> Finding {
+  claim every index, workshop in atlas.workshops {
+    result.workshops(:likely).has(index) == is_close(sample, workshop)
+  }
+
+  claim every index, workshop in atlas.workshops {
+    result.workshops(:lookalike).has(index)
+      == (looks_close(result.point, workshop) and not is_close(sample, workshop))
+  }
+
+  // Being the nearest workshop is never enough.
+  claim if every workshop in atlas.workshops { not is_close(sample, workshop) } {
+    result.workshops(:likely).is_empty()
+  }
+
   ratios = sample.log_ratios()
   point = atlas.axes.flatten(ratios)
   var comparisons = List<Comparison>()
   for index, workshop in atlas.workshops {
+    invariant every comparison in comparisons {
+      is_right(comparison, sample, point, atlas.workshops)
+    }
+
+    invariant every done in 0..index {
+      atlas.workshops[done].territory is none
+        or any comparison in comparisons { comparison.workshop == done }
+    }
+
     if workshop.territory is some(territory) {
       comparisons.push(compare(ratios, point, index, territory))
     }
@@ -48,6 +92,12 @@ fn compare(ratios: [F64], point: Point, workshop: Int, territory: Territory) -> 
 
 // The workshops that got this verdict, nearest first.
 pub fn Finding.workshops(self, wanted: Verdict) -> List<Int> {
+  claim every index: Int {
+    result.has(index) == any comparison in @comparisons {
+      comparison.workshop == index and comparison.verdict == wanted
+    }
+  }
+
   @comparisons
     .filter(comparison => comparison.verdict == wanted)
     .map(comparison => comparison.workshop)

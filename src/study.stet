@@ -6,12 +6,25 @@ import ./survey { Sample, Survey }
 pub data Study { elements: List<Text>, atlas: Atlas, findings: List<Finding> }
 
 pub fn Study.of(survey: Survey) -> Study {
+  // The atlas depends only on the known sherds, and a finding only on the atlas and its fragment.
+  claim if succeeds { identical(result.atlas, Atlas.fit(survey.groups)) }
+  claim if succeeds {
+    result.findings.size == survey.fragments.size and every index, fragment in survey.fragments {
+      identical(result.findings[index], Finding.of(fragment, result.atlas))
+    }
+  }
+
   atlas = Atlas.fit(survey.groups)
   findings = survey.fragments.map(fragment => Finding.of(fragment, atlas))
   Study { elements: survey.elements, atlas, findings }
 }
 
 pub fn Study.substituted_elements(self, sample: Sample) -> List<Text> {
+  claim result.size == sample.readings.count(reading => reading is :below_limit(_))
+  claim every index, reading in sample.readings {
+    if reading is :below_limit(_) { index < @elements.size and result.has(@elements[index]) }
+  }
+
   var names = List<Text>()
   for index, reading in sample.readings {
     if reading.is_substituted() { names.push(@elements[index]) }
