@@ -1,4 +1,5 @@
 import random
+import ./axes { NoAxes }
 import ./samples { row_like, study_of, valley }
 
 fn picture_of(text: Str) -> Text { render(study_of(text)) }
@@ -117,4 +118,44 @@ test "the list gives each fragment's finding, and its distance from every worksh
 test "with no workshop to measure, fragments are listed as unassigned" {
   picture = picture_of("sample,workshop,A,B,C\na,X,1,2,3\nb,Y,3,1,2\nc,Z,2,3,1\nf,,1,2,3")
   expect picture.contains(">f: unassigned<") and picture.contains("No workshop has enough sherds")
+}
+
+// With so few choices, samples often coincide, line up or leave an element constant.
+table OddCell | text: Str {
+  one         | "1"
+  two         | "2"
+  nearly_one  | "1.00001"
+  below       | "<1"
+  huge        | "1e308"
+  tiny        | "<5e-324"
+}
+
+table Origin | text: Str {
+  first      | "A"
+  second     | "B"
+  unknown    | ""
+}
+
+test "odd readings are drawn with finite numbers, or refused for a reason" (
+  rows: List<(Origin, [OddCell; 4])>,
+) {
+  var text = "sample,workshop,W,X,Y,Z\n"
+  for index, (origin, cells) in rows {
+    text.add("s{index},{origin.text},{cells.map(cell => cell.text).join(",")}\n")
+  }
+
+  picture = picture_of(text) catch NoAxes(reason) {
+    expect (reason is :too_few_sherds) == (rows.count(row => row.0 is not :unknown) < 3)
+    return
+  }
+
+  expect not picture.lower_ascii().contains("nan") and not picture.lower_ascii().contains("inf")
+}
+
+test "a damaged file is drawn or refused, and never crashes" (position: u16, new_byte: u8?) {
+  var input = copy valley.bytes
+  index = Int(position) % input.size
+  if new_byte is some(byte) { input[index] = byte } else { input.truncate(index) }
+  picture = picture_of(input.utf8_lossy()) catch _ { return }
+  expect picture.ends_with("</svg>\n")
 }
