@@ -30,6 +30,14 @@ test "labels in a corner stay on the plot and apart" (requests: List<(u8, u8, u8
 
 test "a full plot has no room" {
   var space = LabelSpace.new()
-  space.reserve(Area.around(frame.middle(), vec2(400.0, 400.0)))
+  space.reserve(Area.around(frame.middle(), vec2(900.0, 640.0)), :light)
   expect space.find_room(target_at(frame.middle()), vec2(40.0, 10.0)) is none
+}
+
+test "a label may be tied across sherds, but not across other labels" {
+  var space = LabelSpace.new()
+  obstacle = each(Obstacle.all)
+  space.reserve(Area.around(frame.middle(), vec2(80.0, 80.0)), obstacle)
+  room = space.find_room(target_at(frame.middle()), vec2(40.0, 10.0))
+  expect (room is none) == (obstacle is :solid)
 }

@@ -12,15 +12,16 @@ import ./outline
 import ./plot
 import ./study { Study }
 
-const max_label_width = 190.0
+const max_label_width = 230.0
 
-// A label that's farther than this from its symbol is tied to it by a line.
+// A label that's farther than this from its symbol is tied to it by a line, which is dashed so that
+// it can't pass for an arrow.
 const max_untied_gap = 9.0
 
 data Line { words: Text, color: Text }
 
 // The first line is a name, and is bold.
-data Label { target: Target, lines: List<Line> }
+data Label { target: Target, lines: List<Line>, is_italic: Bool = false }
 
 // `omitted` counts the labels that there was no room for.
 pub data Labeling { drawn: Html, omitted: Int }
@@ -28,16 +29,20 @@ pub data Labeling { drawn: Html, omitted: Int }
 pub fn draw(study: Study, view: Frame) -> Labeling {
   var space = space_around_symbols(study, view), drawn = List<Html>(), omitted = 0
   for label in labels_by_priority(study, view) {
-    widest = label.lines.map(line => lettering.width(line.words)).max() else panic("there's a name")
-    size = vec2(widest + 4.0, F64(label.lines.size) * line_height)
-    if space.find_room(label.target, size) is some(area) {
-      drawn.push(draw_label(label, area, edit space))
-    } else {
-      omitted += 1
-    }
+    // A name alone is better than nothing, since the list under the plot says the rest.
+    placed =
+      place(label, edit space) else place(Label { ..label, lines: [label.lines[0]] }, edit space)
+    if placed is some(html) { drawn.push(html) } else { omitted += 1 }
   }
 
   Labeling { drawn: "<g id='labels'>{drawn}</g>", omitted }
+}
+
+fn place(label: Label, edit space: LabelSpace) -> Html? {
+  widest = label.lines.map(line => lettering.width(line.words)).max() else panic("there's a name")
+  size = vec2(widest + 4.0, F64(label.lines.size) * line_height)
+  area = try space.find_room(label.target, size)
+  draw_label(label, area, edit space)
 }
 
 fn Line.new(words: Str, color: Str) -> Line {
@@ -54,13 +59,13 @@ fn space_around_symbols(study: Study, view: Frame) -> LabelSpace {
     }
 
     for sherd in workshop.sherds {
-      space.reserve(Area.around(view.pixel(sherd.point), vec2(7.0, 7.0)))
+      space.reserve(Area.around(view.pixel(sherd.point), vec2(7.0, 7.0)), :light)
     }
   }
 
   for finding in study.findings {
     target = fragment_target(finding, view)
-    space.reserve(Area.around(target.center, vec2(1.5, 1.5) * target.radius))
+    space.reserve(Area.around(target.center, vec2(1.5, 1.5) * target.radius), :solid)
   }
 
   for tip in plot.arrow_tips(study, view) { space.reserve_line(plot.origin(view), tip) }
@@ -76,7 +81,11 @@ fn labels_by_priority(study: Study, view: Frame) -> List<Label> {
 
   for index, workshop in study.atlas.workshops {
     target = workshop_target(workshop, view)
-    labels.push(Label { target, lines: [Line(workshop.name, marks.workshop_color(index))] })
+    labels.push(Label {
+      target,
+      lines: [Line(workshop.name, marks.workshop_color(index))],
+      is_italic: true,
+    })
   }
 
   // Findings that could mislead come first, and those that say least come last.
@@ -87,16 +96,17 @@ fn labels_by_priority(study: Study, view: Frame) -> List<Label> {
   labels + ranked.map(finding => fragment_label(study, finding, view))
 }
 
-// A workshop is named above its highest sherd.
+// A workshop is named beyond its outermost sherd, where other workshops are least likely to be.
 fn workshop_target(workshop: Workshop, view: Frame) -> Target {
-  highest = workshop.sherds.max_by(sherd => sherd.point.y) else panic("a workshop has a sherd")
+  outermost =
+    workshop.sherds.max_by(sherd => sherd.point.length()) else panic("a workshop has a sherd")
   radius = if workshop.territory is some(territory) {
     territory.outline.margin * view.scale + 2.0
   } else {
     5.0
   }
 
-  Target { center: view.pixel(highest.point), radius, heading: vec2(0.0, -1.0) }
+  Target { center: view.pixel(outermost.point), radius, heading: frame.flipped(outermost.point) }
 }
 
 fn fragment_target(finding: Finding, view: Frame) -> Target {
@@ -124,7 +134,7 @@ fn draw_label(label: Label, area: Area, edit space: LabelSpace) -> Html {
   if (end - center).length() > label.target.radius + max_untied_gap {
     start = center + (end - center).normalize_or_zero() * label.target.radius
     space.reserve_line(start, end)
-    parts.push("<g stroke-width='0.7'>{marks.line(start, end, label.lines[0].color)}</g>")
+    parts.push("<g stroke-dasharray='2 2'>{marks.line(start, end, label.lines[0].color)}</g>")
   }
 
   // The text keeps to the side that's nearest its symbol, since its width is only an estimate.
@@ -142,5 +152,5 @@ fn draw_label(label: Label, area: Area, edit space: LabelSpace) -> Html {
     parts.push(if index == 0 { marks.bold(text) } else { text })
   }
 
-  "{parts}"
+  if label.is_italic { "<g font-style='italic'>{parts}</g>" } else { "{parts}" }
 }
