@@ -11,6 +11,8 @@
   pots that had ten times too much of one element.
 - **Does "never influence the axes" cover their range?** It's taken to. A fragment that falls
   outside the plot is pinned to the edge, and the plot doesn't zoom out for it.
+- **Should a stray known sherd be set aside?** None is. A mistyped or misattributed sherd widens its
+  workshop's outline, and lets more fragments match it.
 
 ## Rules that must always hold
 
@@ -22,3 +24,22 @@
 4. A fragment that's drawn inside a workshop's outline, and doesn't match it, is always marked.
 5. A reading below the detection limit is never passed off as a measured one.
 6. Reordering the rows of my file never changes the picture.
+
+## Other rules
+
+- A workshop of `?`, `-`, `unknown`, `NA` or `n/a`, in any case, marks a fragment, as a blank does.
+- Workshop names that differ only in case are one workshop. Two samples or two elements can't have
+  exactly the same name.
+- A blank, zero, negative or `n.d.` reading is refused, with its line, since it gives no limit to
+  substitute. Rows that are wholly blank are skipped.
+- The run is refused if there are fewer than three known sherds, or they vary in only one direction.
+- On each axis, the element that weighs most points right or up. In a tie, the first by name does.
+- An outline is the convex hull of a workshop's sherds, plus a margin of 3% of the width or height of
+  all the sherds, whichever is greater. A likely match may lie outside it.
+- No reading is trusted to better than 1%, so even identical sherds have a little spread.
+- A fragment that fits several workshops is labeled with all of them. "Nearest" goes by the distance
+  as a multiple of each workshop's limit.
+- The arrows share one stretch, which is chosen to fit the plot, so the ticks don't measure them.
+- A label that doesn't fit is cut down to its name, or else left out and counted under the plot. The
+  list has every fragment. Colors repeat after eight workshops.
+- `--out` is refused if it names the same file as FILE.
