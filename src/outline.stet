@@ -53,13 +53,20 @@ pub fn sides_of(polygon: [Point]) -> List<(Point, Point)> {
 
 pub fn Outline.contains(self, point: Point) -> Bool {
   sides = sides_of(@corners)
-  sides.all(((from, to)) => is_left_of(point, from, to))
+
+  // Only the two sides that are level with the point are asked. From far along a thin hull's line,
+  // rounding could put the point to the left of every side.
+  sides.count(((from, to)) => is_level_with(point, from, to) and is_left_of(point, from, to)) == 2
     or sides.any(((from, to)) => distance_to_side(point, from, to) <= @margin)
 }
 
-fn is_left_of(point: Point, from: Point, to: Point) -> Bool {
-  (to - from).cross(point - from) > 0.0
+fn is_level_with(point: Point, from: Point, to: Point) -> Bool {
+  (from.y <= point.y) != (to.y <= point.y)
 }
+
+// This takes the step from `to`, and not from `from`, so that it keeps its direction even if two
+// sherds differ only by rounding. Otherwise the hull could turn the wrong way there.
+fn is_left_of(point: Point, from: Point, to: Point) -> Bool { (to - from).cross(point - to) > 0.0 }
 
 fn distance_to_side(point: Point, from: Point, to: Point) -> F64 {
   side = to - from

@@ -1,3 +1,5 @@
+import random
+
 // With so few places, points often coincide or line up.
 type Coordinate = Int where 0 <= it <= 4
 type Places = List<(Coordinate, Coordinate)> where it.size > 0
@@ -41,5 +43,31 @@ test "the border that's drawn is the edge of what the outline contains" (places:
     nudge = (from - to).perpendicular().normalize_or_zero() * 0.001
     expect outline.contains(from.mix(to, 0.5) - nudge)
     expect not outline.contains(from.mix(to, 0.5) + nudge)
+  }
+}
+
+// A sherd and a diluted copy of it have the same log ratios, apart from rounding.
+test "sherds that differ only by rounding leave no hole or dent in an outline" {
+  var rng = random.new(1)
+  for _ in 0..2000 {
+    [a, b, c] = List.filled_by(3, _ => vec2(rng.normal(), rng.normal())) else panic("it has three")
+    middle = (a + b + c) / 3.0
+    points = [a, b, c, middle].flat_map(point => List.filled_by(3, _ => {
+      point + vec2(F64(rng.below(5) - 2), F64(rng.below(5) - 2)) * 1e-16
+    }))
+
+    outline = Outline.around(points, 1e-6)
+    for edge in [a.mix(b, 0.5), b.mix(c, 0.5), c.mix(a, 0.5)] {
+      expect outline.contains(edge.mix(middle, 0.5))
+    }
+  }
+}
+
+test "an outline of sherds on a slanting line doesn't reach along the rest of that line" {
+  var rng = random.new(1)
+  for _ in 0..2000 {
+    (from, to) = (vec2(rng.normal(), rng.normal()), vec2(rng.normal(), rng.normal()))
+    outline = Outline.around([0.0, 0.3, 0.7, 1.0].map(share => from.mix(to, share)), 1e-6)
+    expect not outline.contains(from.mix(to, 3.0)) and not outline.contains(from.mix(to, -2.0))
   }
 }

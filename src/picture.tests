@@ -69,6 +69,18 @@ test "a fragment's symbol agrees with its title" {
   expect drawn.contains("fill='{marks.paper}'") == drawn.contains("substituted")
 }
 
+test "a lookalike is ringed even if some of the workshop's sherds are diluted copies of others" {
+  var text = "sample,workshop,Al,Ca,Cs,Fe\nf,,8,4,2,8\n"
+  for (name, amounts) in [("a", [2, 6, 1, 3]), ("b", [1, 4, 4, 4]), ("c", [8, 4, 2, 1])] {
+    for times in [1, 2, 10] {
+      text.add("{name}{times},Bay,{amounts.map(amount => "{amount * times}").join(",")}\n")
+    }
+  }
+
+  drawn = layer(picture_of(text), "fragments")
+  expect drawn.contains("f: unassigned, only looks like Bay<") and drawn.contains(marks.warning)
+}
+
 test "even the wildest fragment leaves the drawn atlas as it was" {
   wild = picture_of(valley + "F9,,1e308,<5e-324,1,1,1,1,1,1,1,1")
   without = picture_of(valley.lines()[..58].join("\n"))
