@@ -24,7 +24,8 @@ own unit. The readings in examples/valley.csv are made up.
 
 Leave the workshop blank for a fragment. Write `<2.3` for a reading below a detection limit of 2.3,
 and 0.65 times the limit is used in its place. A workshop needs three sherds to be outlined and
-measured, and about three for each element to be measured well.
+measured, and about three for each element to be measured well. [METHOD.md](METHOD.md) says how
+distances and limits are worked out, for small workshops as well as large ones.
 
 ## The picture
 
@@ -48,8 +49,8 @@ Proved, for any survey once it has been read:
   elements leaves none out.
 
 Only tested:
-- The arithmetic behind those rules: the axes, distances, limits and outlines. Well-sampled workshops
-  are compared with a separate textbook version, and small ones are tried on simulated clays.
+- The arithmetic behind those rules: the axes, distances, limits and outlines. Workshops of 3 to 29
+  sherds, and those in the example, are compared with a separate version of METHOD.md in Python.
 - Reading the file, and that the picture and the table show what was found, with the same scale on
   both axes and every ring and hollow symbol in place.
 - That reordering the rows or the elements' columns leaves the picture the same, byte for byte.

@@ -1,20 +1,20 @@
 #!/usr/bin/env python3
-"""Compares the built program's picture and distances with the textbook methods.
+"""Compares the built program's picture and distances with a separate version of METHOD.md.
 
-The reference uses other algorithms than the program: power iteration for the axes, and an
-orthonormal basis with Gaussian elimination for the distances.
+The reference uses other algorithms than the program: power iteration for the axes, an orthonormal
+basis with Gaussian elimination for the distances, and Simpson's rule for the F distribution.
 """
 import csv
+import functools
 import math
 import os
 import random
 import subprocess
+from pathlib import Path
 from xml.etree import ElementTree
 
 SVG = "{http://www.w3.org/2000/svg}"
-ELEMENTS = ["Al", "Ca", "Cr", "Cs", "Fe", "Ni"]
-SHERDS = 25  # Enough that each workshop's own covariance is used as it is.
-F_5_20 = 2.7109  # The 95% point of F(5, 20), from the tables.
+ELEMENTS = ["Al", "Ca", "Cr", "Cs", "Fe", "K", "Mn", "Ni", "Rb", "Ti"]  # A survey has the first few.
 
 
 def dot(a, b):
@@ -45,12 +45,28 @@ def in_helmert_basis(point):
     return [(sum(point[:i]) - i * point[i]) / math.sqrt(i * (i + 1)) for i in range(1, len(point))]
 
 
+def freedom_of(sherds):
+    return max(len(sherds) - 1, 3 * (len(sherds[0]) - 1))
+
+
+def workshop_covariance(sherds):
+    """Blends the sherds' own covariance with that of independent elements, in the Helmert basis."""
+    n, d = len(sherds), len(sherds[0])
+    _, own = mean_and_covariance([in_helmert_basis(sherd) for sherd in sherds])
+    variances = [row[i] for i, row in enumerate(mean_and_covariance(sherds)[1])]
+    smoothed = [((n - 1) * v + 2 * sum(variances) / d) / (n + 1) * d / (d - 1) for v in variances]
+    basis = list(zip(*(in_helmert_basis([i == j for j in range(d)]) for i in range(d))))
+    independent = [[sum(map(math.prod, zip(a, smoothed, b))) for b in basis] for a in basis]
+    share = (n - 1) / freedom_of(sherds)
+    return [
+        [share * own[i][j] + (1 - share) * independent[i][j] + (i == j) * 0.01**2 for j in range(d - 1)]
+        for i in range(d - 1)
+    ]
+
+
 def mahalanobis(point, sherds):
-    mean, covariance = mean_and_covariance([in_helmert_basis(sherd) for sherd in sherds])
-    offset = [x - m for x, m in zip(in_helmert_basis(point), mean)]
-    rows = [row + [x] for row, x in zip(covariance, offset)]
-    for i, row in enumerate(rows):
-        row[i] += 0.01**2
+    offset = in_helmert_basis([x - sum(column) / len(sherds) for x, column in zip(point, zip(*sherds))])
+    rows = [row + [x] for row, x in zip(workshop_covariance(sherds), offset)]
     for i in range(len(rows)):
         pivot = [x / rows[i][i] for x in rows[i]]
         rows = [[x - row[i] * p for x, p in zip(row, pivot)] for row in rows]
@@ -58,37 +74,74 @@ def mahalanobis(point, sherds):
     return math.sqrt(dot(offset, [row[-1] for row in rows]))
 
 
-def make_samples(rng):
+@functools.cache
+def f_95(a, b):
+    """The 95% point of F(a, b). Its density in t, where F = b/a tan(t)^2, is smooth."""
+
+    def area(end):
+        weights = [1, *[4, 2] * 199, 4, 1]
+        angles = [end * i / 400 for i in range(401)]
+        return end * dot(weights, [math.sin(t) ** (a - 1) * math.cos(t) ** (b - 1) for t in angles])
+
+    low, high = 0, math.pi / 2
+    wanted = 0.95 * area(high)
+    while high - low > 1e-10:
+        middle = (low + high) / 2
+        low, high = (middle, high) if area(middle) < wanted else (low, middle)
+    return b / a * math.tan(low) ** 2
+
+
+def limit_of(sherds):
+    p, f = len(sherds[0]) - 1, freedom_of(sherds)
+    return math.sqrt(f_95(p, f - p + 1) * f * p / (f - p + 1) * (1 + 1 / len(sherds)))
+
+
+def make_samples(rng, elements, workshop_sizes):
+    """Maps each sample's name to its workshop and its cells."""
     samples = {}
-    for workshop in "ABC":
-        clay = [rng.gauss(2, 0.3) for _ in ELEMENTS]
-        for i in range(SHERDS + 20):
-            is_known = i < SHERDS
+    for workshop, sherds in zip("ABCDEF", workshop_sizes):
+        clay = [rng.gauss(2, 0.3) for _ in range(elements)]
+        for i in range(sherds + 20):
+            is_known = i < sherds
             amounts = [math.exp(rng.gauss(x, 0.1 if is_known else 0.16)) for x in clay]
             cells = ["<4.5" if amount < 4.5 else f"{amount:.4f}" for amount in amounts]
             samples[f"{workshop}{i}"] = (workshop if is_known else "", cells)
     return samples
 
 
+def read_valley():
+    with open(Path(__file__).parent.parent / "examples/valley.csv") as file:
+        return {row["sample"]: (row["workshop"], [row[e] for e in ELEMENTS]) for row in csv.DictReader(file)}
+
+
+def sherds_by_workshop(samples):
+    names = sorted({origin for origin, _ in samples.values() if origin})
+    return {name: [log_ratios(c) for origin, c in samples.values() if origin == name] for name in names}
+
+
 def run(samples, *options):
-    rows = [["sample", "workshop", *ELEMENTS]]
+    _, cells = next(iter(samples.values()))
+    rows = [["sample", "workshop", *ELEMENTS[: len(cells)]]]
     rows += [[name, workshop, *cells] for name, (workshop, cells) in samples.items()]
     text = "\n".join(",".join(row) for row in rows)
     return subprocess.check_output([os.environ["PROGRAM"], *options], input=text, encoding="utf-8")
 
 
-def check_distances(samples):
-    """Returns the (fragment, workshop) pairs that match."""
-    limit = math.sqrt(F_5_20 * 5 * 24 / 20 * (1 + 1 / SHERDS))
-    rows = list(csv.DictReader(run(samples, "--distances").splitlines()))
-    assert len(rows) == 60 * 3
-    for row in rows:
-        sherds = [log_ratios(cells) for origin, cells in samples.values() if origin == row["workshop"]]
-        distance = mahalanobis(log_ratios(samples[row["fragment"]][1]), sherds)
+def check_distances(samples, rows):
+    """The table has a row for each fragment and workshop, nearest first, with the right figures."""
+    workshops = sherds_by_workshop(samples)
+    expected = []
+    for fragment, (origin, cells) in sorted(samples.items()):
+        if not origin:
+            figures = [(mahalanobis(log_ratios(cells), s), limit_of(s), w) for w, s in workshops.items()]
+            expected += [(fragment, *each) for each in sorted(figures, key=lambda f: f[0] / f[1])]
+    assert len(rows) == len(expected)
+    for row, (fragment, distance, limit, workshop) in zip(rows, expected):
+        assert (row["fragment"], row["workshop"]) == (fragment, workshop), (row, workshop)
         assert abs(float(row["distance"]) - distance) < 0.0051, (row, distance)
         assert abs(float(row["limit"]) - limit) < 0.0051, (row, limit)
         assert (row["match"] == "likely") == (distance <= limit), row
-    return {(row["fragment"], row["workshop"]) for row in rows if row["match"] == "likely"}
+        assert row["substituted"].split() == [e for e, c in zip(ELEMENTS, samples[fragment][1]) if "<" in c]
 
 
 def corners(polygon):
@@ -109,7 +162,7 @@ def center_of(symbol):
 def check_places(samples, layers):
     """One scale and one shift, with no turn or flip, take every sample and arrow to its pixel."""
     mean, covariance = mean_and_covariance([log_ratios(c) for origin, c in samples.values() if origin])
-    across = main_direction(covariance, [0] * len(ELEMENTS))
+    across = main_direction(covariance, [0] * len(mean))
     up = main_direction(covariance, across)
 
     places = []
@@ -136,13 +189,15 @@ def depth_inside(pixel, border):
     return distance if abs(winding) > math.pi else -distance
 
 
-def check_rings(layers, matches):
+def check_rings(samples, layers, rows):
     """A fragment has a ring just if it's drawn inside the outline of a workshop that it doesn't match."""
+    matches = {(row["fragment"], row["workshop"]) for row in rows if row["match"] == "likely"}
+    workshops = sherds_by_workshop(samples)
     rings = 0
     for symbol in layers["fragments"]:
         depths = [
             depth_inside(center_of(symbol) + 1e-6j, corners(outline))
-            for workshop, outline in zip("ABC", layers["outlines"])
+            for workshop, outline in zip(workshops, layers["outlines"])
             if (name_of(symbol), workshop) not in matches
         ]
         depth = max(depths, default=-math.inf)
@@ -152,10 +207,25 @@ def check_rings(layers, matches):
     return rings
 
 
-rings = 0
-for seed in range(10):
-    samples = make_samples(random.Random(seed))
+def check(samples):
+    """Returns how many fragments are ringed."""
     layers = {group.get("id"): group for group in ElementTree.fromstring(run(samples))}
+    rows = list(csv.DictReader(run(samples, "--distances").splitlines()))
     check_places(samples, layers)
-    rings += check_rings(layers, check_distances(samples))
+    check_distances(samples, rows)
+    return check_rings(samples, layers, rows)
+
+
+assert abs(f_95(5, 20) - 2.7109) < 1e-4 and abs(f_95(2, 5) - 5.7861) < 1e-4  # From the tables.
+assert check(read_valley()) == 2
+
+# These have enough sherds that each workshop's own covariance is used as it is.
+rings = sum(check(make_samples(random.Random(seed), 6, [25, 25, 25])) for seed in range(10))
+assert rings > 20, "too few lookalikes were tried"
+
+# These run from the smallest workshop that's measured to just past the last that's topped up.
+rings = sum(
+    check(make_samples(random.Random(seed), d, [3, 4, d + 2, 3 * d - 3, 3 * d - 2, 3 * d - 1]))
+    for seed, d in enumerate([3, 4, 6, 10])
+)
 assert rings > 20, "too few lookalikes were tried"

@@ -1,0 +1,49 @@
+# How distances and limits are worked out
+
+Each reading becomes a *log ratio*: its natural logarithm, less the average logarithm of all that
+sample's readings. A reading below a detection limit counts as 0.65 times the limit.
+
+Say that there are D elements, so p = D − 1 independent ratios, and that a workshop has n sherds,
+which must be at least 3. Only that workshop's sherds are used below.
+
+## The workshop's spread
+
+A covariance needs about three degrees of freedom for each ratio, and n sherds give n − 1. Any that
+are missing are made up, as if by sherds whose elements vary as much as the real ones', but
+independently of each other.
+
+1. **Own covariance.** S is the sherds' sample covariance of log ratios, with n − 1 as its divisor.
+2. **Degrees of freedom.** f is n − 1 or 3p, whichever is greater. The real sherds' share of them is
+   w = (n − 1) / f, which is 1 for a workshop of 3D − 2 sherds or more.
+3. **Independent variances.** A few sherds may agree on an element by chance, so each variance is
+   averaged with t, the mean of S's diagonal, which counts as two sherds. The last factor makes up
+   for the variance that taking ratios removes. V is the diagonal matrix of
+
+       V[i] = ((n − 1) S[i][i] + 2t) / (n + 1) × D / (D − 1)
+
+4. **The blend.** No reading is trusted to better than 1%, which gives the last term:
+
+       C = w S + (1 − w) V + 0.01² I
+
+## A fragment's distance
+
+This is the Mahalanobis distance, under C, of the fragment's log ratios x from the sherds' mean m.
+Log ratios add up to zero, so it's taken in p contrasts between them. These are the rows of H, and
+any p independent ones give the same answer. The program uses each element's ratio to the last.
+
+    distance² = (H(x − m))ᵀ (H C Hᵀ)⁻¹ H(x − m)
+
+## The limit
+
+This is Hotelling's T² limit for one new pot, where F is the 95% point of the F distribution with p
+and f − p + 1 degrees of freedom:
+
+    limit² = F × f p / (f − p + 1) × (1 + 1/n)
+
+Harbour, in examples/valley.csv, has 16 sherds of 10 elements. So f = 27, w = 15/27, F = 2.423 and
+the limit is 5.74. A fragment is a likely match if its distance is at most the limit, before either
+is rounded for printing.
+
+If w is 1, this is the textbook method apart from the 1% term. If w is less, the blend is this
+program's own choice and the 95% is approximate, so another program will give other distances.
+NOTES.md says how that did on simulated clays.
