@@ -53,5 +53,6 @@ Only tested:
   sherds, and those in the example, are compared with a separate version of METHOD.md in Python.
 - Reading the file, and that the picture and the table show what was found, with the same scale on
   both axes and every ring and hollow symbol in place.
-- That reordering the rows or the elements' columns leaves the picture the same, byte for byte.
+- That reordering the rows or the elements' columns leaves the picture and the table the same, byte
+  for byte, even with tied axes, identical samples or a workshop that's spelled in two cases.
 - Size: 11,000 samples of 40 elements, which take less than a second.

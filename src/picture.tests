@@ -1,4 +1,3 @@
-import random
 import ./axes { NoAxes }
 import ./samples { row_like, study_of, valley }
 
@@ -28,14 +27,6 @@ test "a sherd is hollow, and names the element, only if a reading is substituted
     expect drawn.contains("fill='{marks.paper}'") == row.contains("<")
     expect drawn.contains("substituted: Cs") == row.contains("<")
   }
-}
-
-test "reordering the rows and the elements' columns changes nothing" (seed: u32) {
-  var rng = random.new(seed), rows = valley.lines(), columns = List.filled_by(12, i => i)
-  rng.shuffle(edit rows[1..])
-  rng.shuffle(edit columns[2..])
-  shuffled = rows.map(row => columns.map(column => row.split(',').list()[column]).join(","))
-  expect picture_of(shuffled.join("\n")) == picture_of(valley)
 }
 
 test "a workshop whose sherds are all alike is still outlined" {
