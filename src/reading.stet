@@ -7,9 +7,17 @@ pub type Amount = F64 where it > 0.0
 
 pub type Reading = measured(Amount) | below_limit(Amount)
 
+spec fn amount_in(text: Str) -> Amount? {
+  if text.to_float() is some(number) and number > 0.0 { number } else { none }
+}
+
 // Reads "12.5" or "<0.4". Returns none for anything else, including zero, which has no logarithm.
 pub fn Reading.parse(cell: Str) -> Reading? {
   claim if result is some(reading) { reading.is_substituted() == cell.starts_with("<") }
+  claim match cell.strip_prefix("<") {
+    some(limit) => result == amount_in(limit.trim()).map(amount => Reading.below_limit(amount))
+    none => result == amount_in(cell).map(amount => Reading.measured(amount))
+  }
 
   if cell.strip_prefix("<") is some(limit) { return :below_limit(try parse_amount(limit.trim())) }
   :measured(try parse_amount(cell))

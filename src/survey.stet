@@ -1,11 +1,8 @@
-// Reads the conservator's CSV file, which has a row for each sample and a column for each element.
-import csv
+// Sorts the file's samples into the workshops' sherds and the loose fragments.
 import unicode
 import ./matrix { Vector }
 import ./reading { Reading }
-
-// Two elements have only one ratio between them, which can't fill two axes.
-const min_elements = 3
+import ./sheet { Row, Sheet }
 
 // What people write in the workshop column of a loose fragment, in lower case.
 const unknown_origins: List<Text> = ["", "?", "-", "unknown", "na", "n/a"]
@@ -20,15 +17,6 @@ pub data Group { name: Text, sherds: List<Sample> }
 // columns, even through rounding.
 pub data Survey { elements: List<Text>, groups: List<Group>, fragments: List<Sample> }
 
-pub data BadLine { line: Int, problem: Text }
-
-BadLine is Shown {
-  fn text(self) -> Text { "line {@line}: {@problem}" }
-}
-
-data Column { element: Text, position: Int }
-data Row { sample: Sample, origin: Text }
-
 pub fn Sample.has_substitutes(self) -> Bool { @readings.any(reading => reading.is_substituted()) }
 
 // Centered log ratios: the logarithm of each amount over the geometric mean of them all. Temper
@@ -39,80 +27,18 @@ pub fn Sample.log_ratios(self) -> Vector {
   logs.map(log => log - mean)
 }
 
-pub fn Survey.parse(text: Str) -> Survey {
-  read_survey(text) catch csv.ParseError(error) {
-    fail BadLine { line: error.line, problem: "{error.kind.message()}" }
-  }
-}
+pub fn Survey.parse(text: Str) -> Survey { Survey.of(Sheet.parse(text)) }
 
-fn read_survey(text: Str) -> Survey {
-  var reader = csv.reader(text, ',')
-  if not reader.next() { fail BadLine { line: 1, problem: "there's no header" } }
-  columns = parse_header(trimmed(reader.row), reader.line)
-
-  var rows = List<Row>(), lines_by_name = Map<Text, Int>()
-  while reader.next() {
-    cells = trimmed(reader.row)
-    if cells.all(cell => cell.is_empty()) { continue }
-    row = parse_row(cells, columns, reader.line)
-    if lines_by_name.get(row.sample.name) is some(earlier) {
-      fail BadLine { line: reader.line, problem: "{row.sample.name} is already on line {earlier}" }
-    }
-
-    lines_by_name[row.sample.name] = reader.line
-    rows.push(row)
-  }
-
-  rows.sort_by(row => row.sample.name[..])
+fn Survey.of(take sheet: Sheet) -> Survey {
+  rows = sheet.rows.sorted_by(row => row.sample.name[..])
   Survey {
-    elements: columns.map(column => column.element),
+    elements: sheet.elements,
     groups: group_sherds(rows.filter(row => not is_unknown(row.origin))),
     fragments: rows.filter(row => is_unknown(row.origin)).map(row => row.sample),
   }
 }
 
-fn trimmed(cells: [Text]) -> List<Text> { cells.map(cell => copy unicode.trim(cell)) }
-
 fn is_unknown(origin: Str) -> Bool { unknown_origins.has(origin.lower_ascii()) }
-
-fn parse_header(cells: [Text], line: Int) -> List<Column> {
-  if cells.size < 2 + min_elements
-      or cells[0].lower_ascii() != "sample"
-      or cells[1].lower_ascii() != "workshop" {
-    problem = "the header must be sample,workshop and then at least {min_elements} elements"
-    fail BadLine { line, problem }
-  }
-
-  var columns = List<Column>(), seen = Set<Text>()
-  for position in 2..cells.size {
-    element = cells[position]
-    if element.is_empty() {
-      fail BadLine { line, problem: "column {position + 1} has no name" }
-    }
-
-    if not seen.add(element) { fail BadLine { line, problem: "{element} has two columns" } }
-    columns.push(Column { element, position })
-  }
-
-  columns.sorted_by(column => column.element[..])
-}
-
-fn parse_row(cells: [Text], columns: [Column], line: Int) -> Row {
-  if cells.size != 2 + columns.size {
-    fail BadLine { line, problem: "expected {2 + columns.size} cells, but found {cells.size}" }
-  }
-
-  if cells[0].is_empty() { fail BadLine { line, problem: "the sample has no name" } }
-  readings = columns.map(column => {
-    cell = cells[column.position]
-    Reading.parse(cell) else fail BadLine {
-      line,
-      problem: "{column.element} is \"{cell}\", not a number above 0 or a limit such as <0.5",
-    }
-  })
-
-  Row { sample: Sample { name: cells[0], readings }, origin: cells[1] }
-}
 
 // "Harbour" and "harbour" are one workshop, which is spelled as its first sherd spells it.
 fn group_sherds(rows: [Row]) -> List<Group> {
