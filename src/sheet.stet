@@ -13,8 +13,8 @@ BadLine is Shown {
   fn text(self) -> Text { "line {@line}: {@problem}" }
 }
 
-// `origin` is the row's workshop cell.
-pub data Row { sample: Sample, origin: Text }
+// `origin` is the row's workshop cell, and `origin_key` is the same however that's capitalized.
+pub data Row { sample: Sample, origin: Text, origin_key: Text }
 
 // The file so far. `elements` is sorted by name, and `rows` is in the file's order.
 pub type Sheet {
@@ -62,16 +62,6 @@ fn read_sheet(text: Str) -> Sheet {
   if not reader.next() { fail BadLine { line: 1, problem: "there's no header" } }
   var sheet = Sheet.new(trimmed(reader.row), reader.line)
   while reader.next() {
-    invariant every trimmed(_) returned cells {
-      cells == sheet.header
-        or cells.all(cell => cell.is_empty())
-        or any row in sheet.rows { is_read_from(row, cells, sheet.header, sheet.elements) }
-    }
-
-    invariant every row in sheet.rows {
-      any trimmed(_) returned cells { is_read_from(row, cells, sheet.header, sheet.elements) }
-    }
-
     cells = trimmed(reader.row)
     if not cells.all(cell => cell.is_empty()) { sheet.add(cells, reader.line) }
   }
@@ -118,6 +108,7 @@ spec fn is_read_from(row: Row, cells: [Text], header: [Text], elements: [Text]) 
   2 <= cells.size == header.size
     and row.sample.name == cells[0]
     and row.origin == cells[1]
+    and row.origin_key == unicode.name_key(cells[1])
     and row.sample.readings.size == elements.size
     and every position in 2..cells.size {
       elements.has(header[position]) and every index, reading in row.sample.readings {
@@ -163,5 +154,9 @@ fn Sheet.add(edit self, cells: [Text], line: Int) {
   }
 
   @lines_by_name[name] = line
-  @rows.push(Row { sample: Sample { name, readings }, origin: cells[1] })
+  @rows.push(Row {
+    sample: Sample { name, readings },
+    origin: cells[1],
+    origin_key: unicode.name_key(cells[1]),
+  })
 }

@@ -1,5 +1,6 @@
 // Sorts the file's samples into the workshops' sherds and the loose fragments.
-import unicode
+part proofs/survey
+
 import ./matrix { Vector }
 import ./reading { Reading }
 import ./sheet { Row, Sheet }
@@ -10,8 +11,9 @@ const unknown_origins: List<Text> = ["", "?", "-", "unknown", "na", "n/a"]
 // `readings` follows the order of the survey's elements.
 pub data Sample { name: Text, readings: List<Reading> }
 
-// The sherds, which are the samples of known origin, from one workshop.
-pub data Group { name: Text, sherds: List<Sample> }
+// The sherds, which are the samples of known origin, from one workshop. `key` is their rows'
+// `origin_key`.
+pub data Group { name: Text, key: Text, sherds: List<Sample> }
 
 // Every list is sorted by name, so that no later step can depend on the order of the file's rows or
 // columns, even through rounding.
@@ -29,23 +31,93 @@ pub fn Sample.log_ratios(self) -> Vector {
 
 pub fn Survey.parse(text: Str) -> Survey { Survey.of(Sheet.parse(text)) }
 
-fn Survey.of(take sheet: Sheet) -> Survey {
-  rows = sheet.rows.sorted_by(row => row.sample.name[..])
+// This repeats the list in NOTES.md, so that a slip in `unknown_origins` breaks a claim.
+spec fn is_fragment(row: Row) -> Bool {
+  origin = row.origin.lower_ascii()
+  origin == ""
+    or origin == "?"
+    or origin == "-"
+    or origin == "unknown"
+    or origin == "na"
+    or origin == "n/a"
+}
+
+fn Survey.of(sheet: Sheet) -> Survey {
+  claim result.elements == sheet.elements
+
+  // The fragments are just the rows of unknown origin.
+  claim is_permutation(
+    result.fragments,
+    sheet.rows.filter(row => is_fragment(row)).map(row => row.sample),
+  )
+
+  // Each other row is in one workshop, once, and a workshop has only the rows that name it.
+  spec sherd_rows = sheet.rows.filter(row => not is_fragment(row))
+  claim result.groups.all_distinct(group => group.key)
+  claim every row in sherd_rows { result.groups.any(group => group.key == row.origin_key) }
+  claim every group in result.groups {
+    is_permutation(group.sherds, sherds_with(group.key, sherd_rows))
+      and sherd_rows.any(row => row.origin_key == group.key and row.origin == group.name)
+  }
+
+  // No fragment turns up among the sherds.
+  claim every fragment in result.fragments {
+    every group in result.groups {
+      every sherd in group.sherds { sherd.name != fragment.name }
+    }
+  }
+
+  known = by_name(sheet.rows.filter(row => not is_unknown(row)))
+  unknown = by_name(sheet.rows.filter(row => is_unknown(row)))
+  proof sorting_keeps_origins(sheet, known, unknown)
   Survey {
     elements: sheet.elements,
-    groups: group_sherds(rows.filter(row => not is_unknown(row.origin))),
-    fragments: rows.filter(row => is_unknown(row.origin)).map(row => row.sample),
+    groups: group_sherds(known),
+    fragments: unknown.map(row => row.sample),
   }
 }
 
-fn is_unknown(origin: Str) -> Bool { unknown_origins.has(origin.lower_ascii()) }
+fn by_name(take rows: List<Row>) -> List<Row> {
+  claim is_permutation(result, old rows)
+
+  rows.sorted_by(row => row.sample.name[..])
+}
+
+fn is_unknown(row: Row) -> Bool {
+  claim result == is_fragment(row)
+
+  unknown_origins.has(row.origin.lower_ascii())
+}
 
 // "Harbour" and "harbour" are one workshop, which is spelled as its first sherd spells it.
 fn group_sherds(rows: [Row]) -> List<Group> {
-  var groups = List<Group>()
-  for _, members in rows.group_by(row => unicode.name_key(row.origin)) {
-    groups.push(Group { name: members[0].origin, sherds: members.map(row => row.sample) })
+  claim every group in result { identical(group.sherds, sherds_with(group.key, rows)) }
+  claim every row in rows { result.any(group => group.key == row.origin_key) }
+  claim result.all_distinct(group => group.key)
+  claim every group in result {
+    rows.any(row => row.origin_key == group.key and row.origin == group.name)
   }
 
-  groups.sorted_by(group => unicode.name_key(group.name))
+  rows
+    .group_by(row => row.origin_key)
+    .map((key, members) => Group {
+      name: members[0].origin,
+      key,
+      sherds: members.map(row => row.sample),
+    })
+    .sorted_by(group => group.key[..])
+}
+
+spec fn sherds_with(key: Text, rows: [Row]) -> [Sample] {
+  claim every sherd in result {
+    any row in rows { identical(row.sample, sherd) and row.origin_key == key }
+  }
+
+  claim every row in rows {
+    if row.origin_key == key {
+      any sherd in result { identical(sherd, row.sample) }
+    }
+  }
+
+  rows.filter(row => row.origin_key == key).map(row => row.sample)
 }
