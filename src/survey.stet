@@ -77,6 +77,31 @@ fn Survey.of(sheet: Sheet) -> Survey {
   }
 }
 
+// The workshops, from which the whole atlas is worked out, are the same whatever fragments the file
+// has, and whatever order its rows are in.
+pub proof fn only_known_rows_make_workshops(a: Sheet, b: Sheet) {
+  require is_permutation(
+    a.rows.filter(row => not is_unknown(row)),
+    b.rows.filter(row => not is_unknown(row)),
+  )
+
+  claim identical(Survey.of(a).groups, Survey.of(b).groups)
+
+  one_order_by_name(a, b, row => not is_unknown(row))
+}
+
+// Every later step is given just the survey, so none of them can tell what order the rows were in.
+pub proof fn row_order_is_ignored(a: Sheet, b: Sheet) {
+  require a.elements == b.elements, is_permutation(a.rows, b.rows)
+
+  claim identical(Survey.of(a), Survey.of(b))
+
+  permutation_filter(a.rows, b.rows, row => not is_unknown(row))
+  permutation_filter(a.rows, b.rows, row => is_unknown(row))
+  one_order_by_name(a, b, row => not is_unknown(row))
+  one_order_by_name(a, b, row => is_unknown(row))
+}
+
 fn by_name(take rows: List<Row>) -> List<Row> {
   claim is_permutation(result, old rows)
 

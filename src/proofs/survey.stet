@@ -18,26 +18,21 @@ proof fn sorting_keeps_origins(sheet: Sheet, known: [Row], unknown: [Row]) {
   }
 
   prove identical(sheet.rows.filter(row => is_unknown(row)), fragment_rows)
-  prove identical(sheet.rows.filter(row => not is_unknown(row)), sherd_rows)
-  permutation_map(unknown, fragment_rows, row => row.sample)
-  permutation_has_same_items(known, sherd_rows)
   permutation_has_same_items(unknown, fragment_rows)
-  prove every row in known {
-    not is_fragment(row) and any other in sheet.rows { identical(other, row) }
-  }
+}
 
-  prove every row in unknown {
-    is_fragment(row) and any other in sheet.rows { identical(other, row) }
-  }
+// No two rows have the same name, so there are no ties for the file's order to break.
+proof fn one_order_by_name(a: Sheet, b: Sheet, is_kept: fn(Row) -> Bool) {
+  require is_permutation(a.rows.filter(is_kept), b.rows.filter(is_kept))
 
-  prove every key: Text {
-    is_permutation(sherds_with(key, known), sherds_with(key, sherd_rows))
-  } by {
-    permutation_filter(known, sherd_rows, row => row.origin_key == key)
-    permutation_map(
-      known.filter(row => row.origin_key == key),
-      sherd_rows.filter(row => row.origin_key == key),
-      row => row.sample,
-    )
-  }
+  claim identical(by_name(a.rows.filter(is_kept)), by_name(b.rows.filter(is_kept)))
+
+  spec x = by_name(a.rows.filter(is_kept))
+  spec y = by_name(b.rows.filter(is_kept))
+  prove a.rows.filter(is_kept).all_distinct(row => row.sample.name)
+  permutation_transitive(x, a.rows.filter(is_kept), b.rows.filter(is_kept))
+  permutation_transitive(x, b.rows.filter(is_kept), y)
+  permutation_distinct(x, a.rows.filter(is_kept), row => row.sample.name)
+  permutation_distinct(x, y, row => row.sample.name)
+  permutation_sorted(x, y, (p, q) => p.sample.name < q.sample.name)
 }
