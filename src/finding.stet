@@ -37,12 +37,37 @@ spec fn is_right(
   workshops: [Workshop],
 ) -> Bool {
   workshop = workshops.get(comparison.workshop) else return false
-  (comparison.verdict is :likely) == is_close(sample, workshop)
+  territory = workshop.territory else return false
+  identical(comparison.distance, territory.spread.distance(sample.log_ratios()))
+    and identical(comparison.limit, territory.spread.limit)
+    and (comparison.verdict is :likely) == is_close(sample, workshop)
     and (comparison.verdict is :lookalike)
       == (looks_close(point, workshop) and not is_close(sample, workshop))
 }
 
+spec fn is_nearer(a: Comparison, b: Comparison) -> Bool {
+  a.distance / a.limit < b.distance / b.limit
+}
+
 pub fn Finding.of(sample: Sample, atlas: Atlas) -> Finding {
+  claim identical(result.sample, sample)
+  claim identical(result.point, atlas.axes.flatten(sample.log_ratios()))
+
+  // Each workshop that can be measured is compared once, by its own distance and limit.
+  claim every comparison in result.comparisons {
+    is_right(comparison, sample, result.point, atlas.workshops)
+  }
+
+  claim every index, workshop in atlas.workshops {
+    result.comparisons.any(comparison => comparison.workshop == index)
+      == (workshop.territory is not none)
+  }
+
+  claim result.comparisons.all_distinct(comparison => comparison.workshop)
+  claim every rank, later in result.comparisons {
+    every earlier in result.comparisons[..rank] { not is_nearer(later, earlier) }
+  }
+
   claim every index, workshop in atlas.workshops {
     result.workshops(:likely).has(index) == is_close(sample, workshop)
   }
@@ -65,6 +90,8 @@ pub fn Finding.of(sample: Sample, atlas: Atlas) -> Finding {
       is_right(comparison, sample, point, atlas.workshops)
     }
 
+    invariant every comparison in comparisons { comparison.workshop < index }
+    invariant comparisons.all_distinct(comparison => comparison.workshop)
     invariant every done in 0..index {
       atlas.workshops[done].territory is none
         or any comparison in comparisons { comparison.workshop == done }

@@ -16,9 +16,6 @@ proof fn sorting_keeps_origins(sheet: Sheet, known: [Row], unknown: [Row]) {
   claim every a in known {
     every b in unknown { a.sample.name != b.sample.name }
   }
-
-  prove identical(sheet.rows.filter(row => is_unknown(row)), fragment_rows)
-  permutation_has_same_items(unknown, fragment_rows)
 }
 
 // No two rows have the same name, so there are no ties for the file's order to break.
