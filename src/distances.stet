@@ -1,7 +1,9 @@
 // Every fragment's distance from every workshop, as CSV.
 import csv
-import ./finding { Verdict }
+import ./finding { Finding, Verdict }
 import ./study { Study }
+
+const header: List<Text> = ["fragment", "workshop", "distance", "limit", "match", "substituted"]
 
 table word_for(verdict: Verdict) -> Str {
   :likely    => "likely"
@@ -10,28 +12,73 @@ table word_for(verdict: Verdict) -> Str {
 }
 
 pub fn render(study: Study) -> Text {
-  var writer = csv.Writer.for_people(',', line_ending: :lf)
-  writer.write_row(["fragment", "workshop", "distance", "limit", "match", "substituted"])
-  for finding in study.findings {
-    fragment = finding.sample.name
-    substituted = study.substituted_elements(finding.sample).join(" ")
-    for comparison in finding.comparisons {
-      writer.write_row([
-        fragment,
-        study.atlas.workshops[comparison.workshop].name,
-        comparison.distance.to_fixed(2),
-        comparison.limit.to_fixed(2),
-        word_for(comparison.verdict),
-        substituted,
-      ])
-    }
+  // Just these rows are written, in this order.
+  spec table = [header] + study.findings.flat_map(finding => rows_for(study, finding))
+  claim before csv.Writer.write_row(_, cells) {
+    table.get(csv.Writer.write_row.calls.size) == cells
+  }
 
-    for workshop in study.atlas.workshops {
-      if workshop.territory is none {
-        writer.write_row([fragment, workshop.name, "", "", "too few sherds", substituted])
-      }
+  claim csv.Writer.write_row.calls.size == table.size
+
+  var writer = csv.Writer.for_people(',', line_ending: :lf)
+  writer.write_row(header)
+  for index, finding in study.findings {
+    invariant csv.Writer.write_row.calls.size
+      == 1 + study.findings[..index].flat_map(done => rows_for(study, done)).size
+
+    spec start = 1 + study.findings[..index].flat_map(done => rows_for(study, done)).size
+    rows = rows_for(study, finding)
+    prove every at, row in rows { table.get(start + at) == row }
+    for at, row in rows {
+      invariant csv.Writer.write_row.calls.size == start + at
+
+      writer.write_row(row)
     }
   }
 
   writer.take_text()
+}
+
+fn rows_for(study: Study, finding: Finding) -> List<List<Text>> {
+  spec workshops = study.atlas.workshops
+  claim result.size
+    == finding.comparisons.size + workshops.count(workshop => workshop.territory is none)
+  claim every row in result {
+    row.size == header.size
+      and row[0] == finding.sample.name
+      and row[5] == study.substituted_elements(finding.sample).join(" ")
+  }
+
+  // The comparisons come first, in their own order.
+  claim every rank, comparison in finding.comparisons {
+    result[rank][1] == workshops[comparison.workshop].name
+      and result[rank][2] == comparison.distance.to_fixed(2)
+      and result[rank][3] == comparison.limit.to_fixed(2)
+      and (result[rank][4] == "likely") == (comparison.verdict is :likely)
+      and (result[rank][4] == "lookalike") == (comparison.verdict is :lookalike)
+  }
+
+  claim every row in result[finding.comparisons.size..] { row[4] == "too few sherds" }
+
+  fragment = finding.sample.name
+  substituted = study.substituted_elements(finding.sample).join(" ")
+  var rows = List<List<Text>>()
+  for comparison in finding.comparisons {
+    rows.push([
+      fragment,
+      study.atlas.workshops[comparison.workshop].name,
+      comparison.distance.to_fixed(2),
+      comparison.limit.to_fixed(2),
+      word_for(comparison.verdict),
+      substituted,
+    ])
+  }
+
+  for workshop in study.atlas.workshops {
+    if workshop.territory is none {
+      rows.push([fragment, workshop.name, "", "", "too few sherds", substituted])
+    }
+  }
+
+  rows
 }

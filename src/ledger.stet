@@ -86,11 +86,20 @@ fn draw_row(study: Study, finding: Finding, view: Frame, top: F64) -> Html {
 }
 
 fn nearest(study: Study, finding: Finding) -> Text {
+  claim if finding.comparisons.size > 0 {
+    result == "Nearest is {measurement(study, finding.comparisons[0])}"
+  }
+
   comparison = finding.comparisons.first() else return "No workshop has enough sherds to measure"
   "Nearest is {measurement(study, comparison)}"
 }
 
 fn measurement(study: Study, comparison: Comparison) -> Text {
+  claim result.starts_with(study.atlas.workshops[comparison.workshop].name)
+  claim result.ends_with(
+    ", at {comparison.distance.to_fixed(2)} (limit {comparison.limit.to_fixed(2)})"
+  )
+
   name = study.atlas.workshops[comparison.workshop].name
   "{name}, at {comparison.distance.to_fixed(2)} (limit {comparison.limit.to_fixed(2)})"
 }

@@ -207,12 +207,25 @@ def check_rings(samples, layers, rows):
     return rings
 
 
+def check_ledger(layers, rows):
+    """The list under the plot has the table's figures, and names each fragment's nearest workshop."""
+    figures = {}
+    for row in rows:
+        figures.setdefault(row["fragment"], []).append("{workshop}, at {distance} (limit {limit})".format(**row))
+    titles = [title.text for title in layers["ledger"].iter(SVG + "title")]
+    assert titles == [figure for each in figures.values() for figure in reversed(each)]
+    lines = [text.text for text in layers["ledger"].iter(SVG + "text")]
+    nearest = [line.split(";")[0] for line in lines if line.startswith("Nearest")]
+    assert nearest == [f"Nearest is {each[0]}" for each in figures.values()]
+
+
 def check(samples):
     """Returns how many fragments are ringed."""
     layers = {group.get("id"): group for group in ElementTree.fromstring(run(samples))}
     rows = list(csv.DictReader(run(samples, "--distances").splitlines()))
     check_places(samples, layers)
     check_distances(samples, rows)
+    check_ledger(layers, rows)
     return check_rings(samples, layers, rows)
 
 
