@@ -19,10 +19,26 @@ pub data Workshop { name: Text, sherds: List<Sherd>, territory: Territory? }
 pub data Atlas { axes: Axes, workshops: List<Workshop>, low: Point, high: Point }
 
 pub fn Atlas.fit(groups: [Group]) -> Atlas {
+  // Each group becomes a workshop, and its sherds are placed on the same axes as the fragments.
+  claim if succeeds {
+    result.workshops.size == groups.size
+      and every index, group in groups { is_placed(result.workshops[index], group, result.axes) }
+  }
+
+  // The box holds every sherd.
+  claim if succeeds {
+    every workshop in result.workshops {
+      every sherd in workshop.sherds { not is_outside(sherd.point, result.low, result.high) }
+    }
+  }
+
   ratios = groups.flat_map(group => group.sherds.map(sample => sample.log_ratios()))
   axes = Axes.fit(ratios)
   var low = axes.flatten(ratios[0]), high = low
-  for point in ratios.map(each_ratios => axes.flatten(each_ratios)) {
+  points = ratios.map(each_ratios => axes.flatten(each_ratios))
+  for index, point in points {
+    invariant every done in points[..index] { not is_outside(done, low, high) }
+
     low = low.min(point)
     high = high.max(point)
   }
@@ -32,7 +48,23 @@ pub fn Atlas.fit(groups: [Group]) -> Atlas {
   Atlas { axes, workshops, low, high }
 }
 
+spec fn is_outside(point: Point, low: Point, high: Point) -> Bool {
+  point.x < low.x or point.x > high.x or point.y < low.y or point.y > high.y
+}
+
+spec fn is_placed(workshop: Workshop, group: Group, axes: Axes) -> Bool {
+  workshop.name == group.name
+    and (workshop.territory is none) == (group.sherds.size < 3)
+    and workshop.sherds.size == group.sherds.size
+    and every index, sherd in workshop.sherds {
+      identical(sherd.sample, group.sherds[index])
+        and identical(sherd.point, axes.flatten(sherd.sample.log_ratios()))
+    }
+}
+
 fn place_workshop(group: Group, axes: Axes, margin: F64) -> Workshop {
+  claim is_placed(result, group, axes)
+
   sherds = group.sherds.map(sample => Sherd { sample, point: axes.flatten(sample.log_ratios()) })
   territory = Spread.fit(group.sherds.map(sample => sample.log_ratios())).map(spread => Territory {
     outline: Outline.around(sherds.map(sherd => sherd.point), margin),

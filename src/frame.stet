@@ -1,4 +1,6 @@
 // Where the plot is on the page, and how a point on the axes becomes a pixel.
+part proofs/frame
+
 import vectors { Vec2, vec2 }
 import ./axes { Point }
 
@@ -32,7 +34,30 @@ pub fn Frame.around(low: Point, high: Point) -> Frame {
   }
 }
 
-pub fn Frame.pixel(self, point: Point) -> Pixel { middle() + flipped(point - @center) * @scale }
+pub fn Frame.pixel(self, point: Point) -> Pixel {
+  claim identical(result.x, middle().x + (point.x - @center.x) * @scale)
+  claim identical(result.y, middle().y + -(point.y - @center.y) * @scale)
+
+  middle() + flipped(point - @center) * @scale
+}
+
+// Between any two points on the plot, a unit across and a unit up are both `scale` pixels long.
+pub proof fn both_axes_have_one_scale(view: Frame, a: Point, b: Point) {
+  require 0.0 <= view.scale <= 1e20, is_moderate(view.center), is_moderate(a), is_moderate(b)
+  require is_on_plot(view.pixel(a)), is_on_plot(view.pixel(b))
+
+  spec step = view.pixel(b) - view.pixel(a)
+  claim (step.x - (b.x - a.x) * view.scale).abs() <= 1e-6
+  claim (step.y + (b.y - a.y) * view.scale).abs() <= 1e-6
+
+  scaling_keeps_steps(a.x, b.x, view.center.x, view.scale)
+  flipping_reverses_steps(a.y, b.y, view.center.y, view.scale)
+}
+
+// No centered log ratio is over 1,500, so this is far more than a sample can reach.
+spec fn is_moderate(point: Point) -> Bool { point.x.abs() <= 1e20 and point.y.abs() <= 1e20 }
+
+spec fn is_on_plot(pixel: Pixel) -> Bool { left <= pixel.x <= right and top <= pixel.y <= bottom }
 
 pub fn flipped(step: Point) -> Pixel { vec2(step.x, -step.y) }
 

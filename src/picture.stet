@@ -13,6 +13,11 @@ import ./study { Study }
 const width = 1000.0
 
 pub fn render(study: Study) -> Text {
+  // Everything is placed through one frame, which only the sherds have a say in.
+  claim before Frame.pixel(used, _) {
+    identical(used, Frame.around(study.atlas.low, study.atlas.high))
+  }
+
   view = Frame.around(study.atlas.low, study.atlas.high)
   labeling = labels.draw(study, view)
   legend = key.draw(study, frame.bottom + 56.0)

@@ -139,20 +139,46 @@ table Origin | text: Str {
   unknown    | ""
 }
 
-test "odd readings are drawn with finite numbers, or refused for a reason" (
-  rows: List<(Origin, [OddCell; 4])>,
-) {
+fn odd_file(rows: [(Origin, [OddCell; 4])]) -> Text {
   var text = "sample,workshop,W,X,Y,Z\n"
   for index, (origin, cells) in rows {
     text.add("s{index},{origin.text},{cells.map(cell => cell.text).join(",")}\n")
   }
 
-  picture = picture_of(text) catch NoAxes(reason) {
+  text
+}
+
+test "odd readings are drawn with finite numbers, or refused for a reason" (
+  rows: List<(Origin, [OddCell; 4])>,
+) {
+  picture = picture_of(odd_file(rows)) catch NoAxes(reason) {
     expect (reason is :too_few_sherds) == (rows.count(row => row.0 is not :unknown) < 3)
     return
   }
 
   expect not picture.lower_ascii().contains("nan") and not picture.lower_ascii().contains("inf")
+}
+
+// A distant fragment is pinned 10 pixels from the edge, where it mustn't seem to be in an outline.
+test "the plot is fitted to the sherds, and every outline stays well clear of its edge" (
+  rows: List<(Origin, [OddCell; 4])>,
+) {
+  atlas = (study_of(odd_file(rows)) catch NoAxes(_) { return }).atlas
+  points = atlas.workshops.flat_map(workshop => workshop.sherds.map(sherd => sherd.point))
+  across = points.map(point => point.x)
+  up = points.map(point => point.y)
+  expect across.min() == atlas.low.x and across.max() == atlas.high.x
+  expect up.min() == atlas.low.y and up.max() == atlas.high.y
+
+  view = Frame.around(atlas.low, atlas.high)
+  expect 0.0 < view.scale <= 1e20
+  for workshop in atlas.workshops {
+    territory = workshop.territory else continue
+    for pixel in territory.outline.border().map(point => view.pixel(point)) {
+      expect frame.left + 40.0 < pixel.x < frame.right - 40.0
+      expect frame.top + 40.0 < pixel.y < frame.bottom - 40.0
+    }
+  }
 }
 
 test "a damaged file is drawn or refused, and never crashes" (position: u16, new_byte: u8?) {

@@ -36,6 +36,13 @@ pub fn draw(study: Study, view: Frame) -> Html {
     """
 }
 
+// The grid, the outlines, the arrows and the sherds are drawn the same whatever the fragments are.
+pub proof fn findings_are_ignored(a: Study, b: Study, view: Frame) {
+  require identical(a.atlas, b.atlas), a.elements == b.elements
+
+  claim identical(draw(a, view), draw(b, view))
+}
+
 // Where the average sherd lies.
 pub fn origin(view: Frame) -> Pixel { view.pixel(vec2(0.0, 0.0)) }
 
