@@ -18,6 +18,8 @@ pub data Place { pixel: Pixel, is_pinned: Bool }
 
 // Zooming out for a distant fragment would let it change the axes, so it's pinned to the edge.
 pub fn place(finding: Finding, view: Frame) -> Place {
+  claim result.is_pinned or identical(result.pixel, view.pixel(finding.point))
+
   pixel = view.pixel(finding.point)
   step = pixel - frame.middle()
   share = frame.steps_to_edge(frame.middle(), step, pin_inset)
@@ -32,6 +34,12 @@ fn draw_fragment(study: Study, finding: Finding, view: Frame) -> Html {
 }
 
 pub fn symbol(finding: Finding, at: Place) -> Html {
+  claim (marks.warning_ring called)
+    == any comparison in finding.comparisons { comparison.verdict is :lookalike }
+  claim before marks.warning_ring(center) { identical(center, at.pixel) }
+  claim before marks.diamond(is_hollow: hollow) { hollow == finding.sample.has_substitutes() }
+  claim before marks.pointer(is_hollow: hollow) { hollow == finding.sample.has_substitutes() }
+
   is_hollow = finding.sample.has_substitutes()
   shape = if at.is_pinned {
     marks.pointer(at.pixel, at.pixel - frame.middle(), color(finding), is_hollow)
@@ -56,6 +64,9 @@ pub fn conclusion(study: Study, finding: Finding) -> Text {
 }
 
 pub fn assignment(study: Study, finding: Finding) -> Text {
+  claim (result == "unassigned")
+    == every comparison in finding.comparisons { comparison.verdict is not :likely }
+
   likely = names(study, finding, :likely)
   if likely.is_empty() { "unassigned" } else { "likely {likely.join(" or ")}" }
 }

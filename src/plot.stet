@@ -99,6 +99,10 @@ fn draw_outline(outline: Outline, view: Frame, color: Str) -> Html {
 }
 
 fn draw_sherd(study: Study, sherd: Sherd, workshop: Str, view: Frame, color: Str) -> Html {
+  claim before marks.dot(at, _, is_hollow) {
+    identical(at, view.pixel(sherd.point)) and is_hollow == sherd.sample.has_substitutes()
+  }
+
   dot = marks.dot(view.pixel(sherd.point), color, sherd.sample.has_substitutes())
   note = substitution_note(study, sherd.sample)
   "<g><title>{sherd.sample.name}: from {workshop}{note}</title>{dot}</g>\n"

@@ -6,6 +6,8 @@ import ./survey { Sample, Survey }
 pub data Study { elements: List<Text>, atlas: Atlas, findings: List<Finding> }
 
 pub fn Study.of(survey: Survey) -> Study {
+  claim if succeeds { result.elements == survey.elements }
+
   // The atlas depends only on the known sherds, and a finding only on the atlas and its fragment.
   claim if succeeds { identical(result.atlas, Atlas.fit(survey.groups)) }
   claim if succeeds {

@@ -19,7 +19,11 @@ pub data Group { name: Text, key: Text, sherds: List<Sample> }
 // columns, even through rounding.
 pub data Survey { elements: List<Text>, groups: List<Group>, fragments: List<Sample> }
 
-pub fn Sample.has_substitutes(self) -> Bool { @readings.any(reading => reading.is_substituted()) }
+pub fn Sample.has_substitutes(self) -> Bool {
+  claim result == any reading in @readings { reading is :below_limit(_) }
+
+  @readings.any(reading => reading.is_substituted())
+}
 
 // Centered log ratios: the logarithm of each amount over the geometric mean of them all. Temper
 // that dilutes every element alike leaves these unchanged.
