@@ -34,6 +34,8 @@
   substitute. Rows that are wholly blank are skipped.
 - The run is refused if there are fewer than three known sherds, or they vary in only one direction.
 - On each axis, the element that weighs most points right or up. In a tie, the first by name does.
+- If two directions vary equally, the axes are one of the many pairs that fit as well. It's the same
+  pair for any order of rows or columns, but renaming samples or elements may turn the picture.
 - An outline is the convex hull of a workshop's sherds, plus a margin of 3% of the width or height of
   all the sherds, whichever is greater. A likely match may lie outside it.
 - No reading is trusted to better than 1%, so even identical sherds have a little spread.

@@ -39,20 +39,52 @@ distances and limits are worked out, for small workshops as well as large ones.
 
 ## What's proved, and what's tested
 
-Proved, for any survey once it has been read:
-- The axes, the outlines and the limits are worked out from the known sherds alone, and no fragment
-  changes another's finding.
-- A fragment is a likely match for exactly those workshops whose limit its distance is within, so one
+The proofs cover runs that finish. That the program doesn't crash is only tested, on odd and damaged
+files. No rule depends on a check at run time, apart from the refusal of bad input.
+
+**Reading the file**
+- Proved: each cell becomes the reading of the element that heads its column, and is flagged as
+  substituted just if it begins with `<`. No sample's line is dropped, and no good row is refused.
+- Proved: a row of unknown origin is a fragment, and is in no workshop. Every other row is in just
+  one workshop, with the rows that name the same one.
+- Only tested: splitting the CSV into trimmed cells, which headers are accepted, which spellings
+  count as one workshop, and the value that's substituted.
+
+**Fragments never move the axes, and the order of rows doesn't matter**
+- Proved: files with the same known rows give the same workshops, and the axes, outlines, limits and
+  the plot's range are worked out from those alone. The grid, outlines, arrows and sherds are drawn
+  the same whatever the fragments are, and no fragment changes another's finding.
+- Proved: the same rows in any order give exactly the same survey, which is all that the picture and
+  the table are made from.
+- Only tested: that reordering the elements' columns changes nothing either. Both kinds of
+  reordering are tried on the picture and the table, byte for byte, with tied axes, tied loadings,
+  identical samples and a workshop that's spelled in two cases.
+
+**One scale**
+- Proved: sherds and fragments are placed on the same axes, and the picture has one rule for turning
+  a point into a pixel. By that rule, a step across the plot is as long as the same step up it, to a
+  millionth of a pixel. This is for scales of up to 10²⁰ pixels a unit. The range holds every sherd.
+- Only tested: that the scale stays in those bounds, that the range is no wider than it should be,
+  that the grid is square, and the arrows' directions and lengths.
+
+**Findings**
+- Proved: a fragment is compared once with each workshop of three or more sherds, by that workshop's
+  distance and limit, and the nearest comes first.
+- Proved: it's a likely match for exactly those workshops whose limit its distance is within, so one
   that's beyond every limit stays unassigned. It's a lookalike of exactly those other workshops whose
   outline contains its point.
-- A cell is read as substituted just if it begins with `<`, and the list of a sample's substituted
-  elements leaves none out.
-
-Only tested:
-- The arithmetic behind those rules: the axes, distances, limits and outlines. Workshops of 3 to 29
+- Only tested: all the arithmetic that those proofs take as given, which is the log ratios, the axes,
+  the distances, the limits, the outlines and whether a point is inside one. Workshops of 3 to 29
   sherds, and those in the example, are compared with a separate version of METHOD.md in Python.
-- Reading the file, and that the picture and the table show what was found, with the same scale on
-  both axes and every ring and hollow symbol in place.
-- That reordering the rows or the elements' columns leaves the picture and the table the same, byte
-  for byte, even with tied axes, identical samples or a workshop that's spelled in two cases.
-- Size: 11,000 samples of 40 elements, which take less than a second.
+
+**What's shown**
+- Proved: the table has a row for each comparison, nearest first, with its own workshop, distance,
+  limit and verdict, and it names every substituted element. The list under the plot words a
+  comparison with its own distance and limit, and calls the first one the nearest.
+- Proved: a fragment's symbol is given a ring just if it's a lookalike, and a sample's symbol is
+  asked to be hollow just if it has a substituted reading.
+- Only tested: the SVG and CSV text that those become, that every sample is drawn, the labels and
+  the key, and that a fragment pinned to the edge is never inside an outline.
+
+The command's options, files and exit codes are only tested. So is its size: 11,000 samples of 40
+elements take less than a second.
