@@ -43,6 +43,14 @@ test "the readings are never overwritten, and lost output is reported" with scen
   })
 }
 
+test "readings that come on standard input aren't overwritten either" with scenarios {
+  with_tool(() => {
+    expect run_command("-o in.csv", input: valley)
+      == refusal(2, "--out would overwrite the readings")
+    expect read_file("in.csv") == valley
+  })
+}
+
 test "input that can't be used is refused" with scenarios {
   with_tool(() => {
     expect run_command("missing") == refusal(2, "\"missing\": no such file or folder")
