@@ -25,5 +25,31 @@ expect_text err 'line 2: Al is "0"'
 expect_exit 2 "$PROGRAM" missing
 expect_text err 'no such file or folder'
 
+# However the readings come in, and whichever of its names --out has, their file is left alone.
+printf 'sample,workshop,Fe,Al,Cs\na,Bay,3,1,1\nb,Bay,1,3,1\nc,Bay,1,1,3\n' > original.csv
+cp original.csv in.csv
+ln -s in.csv soft.csv
+ln in.csv hard.csv
+
+named() { "$PROGRAM" in.csv "$@"; }
+redirected() { "$PROGRAM" "$@" < in.csv; }
+piped() { cat in.csv | "$PROGRAM" "$@"; }
+named_pipe() { cat in.csv | "$PROGRAM" /dev/stdin "$@"; }
+
+for route in named redirected piped named_pipe; do
+  for name in in.csv ./in.csv soft.csv hard.csv; do
+    expect_exit 2 "$route" -o "$name"
+    expect_text err 'would overwrite the readings'
+    cmp "$name" original.csv
+  done
+
+  # Any other file is replaced, even one of the same size, and a stream is written to.
+  tr 3 4 < original.csv > other
+  expect_exit 0 "$route" -o other
+  expect_text other '<svg'
+  expect_exit 0 "$route" -o /dev/stdout
+  cmp out other
+done
+
 expect_exit 0 "$PROGRAM" --help
 expect_text out usage
