@@ -44,4 +44,4 @@
 - The arrows share one stretch, which is chosen to fit the plot, so the ticks don't measure them.
 - A label that doesn't fit is cut down to its name, or else left out and counted under the plot. The
   list has every fragment. Colors repeat after eight workshops.
-- `--out` is refused if it names the same file as FILE.
+- `--out` is refused if it names FILE, or any file that holds exactly the readings that came in.

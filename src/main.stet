@@ -23,10 +23,15 @@ fn read_input(file: cli.File?) -> List<u8> {
   reader.read_all()
 }
 
-fn would_overwrite_input(options: Options) -> Bool {
-  options.file is some(file)
-    and options.out is some(out)
-    and io.is_same_file(file.path(), out.path())
+fn would_overwrite_input(options: Options, input: [u8]) -> Bool {
+  out = options.out else return false
+  if options.file is some(file) and io.is_same_file(file.path(), out.path()) { return true }
+
+  // A pipe doesn't say which file it was fed from, so that file is known by its contents.
+  io.stat(out.path()) is some(stat)
+    and stat.kind is :file
+    and stat.size == input.size
+    and io.read(out.path()) == input
 }
 
 fn run(options: Options) {
@@ -35,11 +40,11 @@ fn run(options: Options) {
   survey = Survey.parse(text) catch error { fail Failure.bad_readings("{error}") }
   study = Study.of(survey) catch error { fail Failure.bad_readings(error.message) }
   output = if options.distances { distances.render(study) } else { picture.render(study) }
-  save(options, output) catch io.Error(error) { fail Failure.write_failed("{error}") }
+  save(options, input, output) catch io.Error(error) { fail Failure.write_failed("{error}") }
 }
 
-fn save(options: Options, output: Str) {
-  if would_overwrite_input(options) { fail Failure.out_is_input }
+fn save(options: Options, input: [u8], output: Str) {
+  if would_overwrite_input(options, input) { fail Failure.out_is_input }
   io.save_or_print(options.out?.path(), add => add(output))
 }
 
