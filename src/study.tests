@@ -63,3 +63,8 @@ test "a workshop of two sherds is plotted, but nothing is matched to it" {
   expect study.atlas.workshops[0].sherds.size == 2 and study.atlas.workshops[0].territory is none
   expect study.findings[6].comparisons.size == 4 and study.names(6, :likely) == ""
 }
+
+test "fragments that are marked ?? are fragments, and leave the axes alone" {
+  expect study_of(valley.replace(",,", ",??,")).findings.size == 8
+  expect study_of(valley.replace(",,", ",??,")).atlas == study_of(valley).atlas
+}
