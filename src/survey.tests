@@ -21,6 +21,50 @@ test "a sample of unknown origin is a fragment, and never a workshop of its own"
   expect survey.groups.is_empty() and survey.fragments.size == 1
 }
 
+// What people, spreadsheets and keyboards put around a word, or in place of one.
+table Filler | text: Str {
+  question   | "?"
+  wide       | "？"
+  hyphen     | "-"
+  en_dash    | "–"
+  em_dash    | "—"
+  minus      | "−"
+  dot        | "."
+  ellipsis   | "…"
+  slash      | "/"
+  underscore | "_"
+  hash       | "#"
+  star       | "*"
+  opening    | "("
+  closing    | "]"
+  quote      | "'"
+  space      | " "
+}
+
+fn text_of(fillers: [Filler]) -> Text { fillers.map(filler => filler.text).join("") }
+
+fn survey_with_origin(before: [Filler], word: Str, after: [Filler]) -> Survey {
+  Survey.parse(header + "f,{text_of(before)}{word}{text_of(after)},1,2,3")
+}
+
+test "a cell that names no workshop is a fragment's, however it's punctuated" (
+  before: List<Filler>,
+  after: List<Filler>,
+) {
+  word = each("", "unknown", "UNKNOWN", "Unassigned", "NA", "N/A", "n.a")
+  survey = survey_with_origin(before, word, after)
+  expect survey.groups.is_empty() and survey.fragments.size == 1
+}
+
+test "a cell that names a workshop is a sherd's, however it's punctuated" (
+  before: List<Filler>,
+  after: List<Filler>,
+) {
+  word = each("Bay", "7", "0", "N-A", "Nan", "Unknown kiln 2", "窑", "△")
+  survey = survey_with_origin(before, word, after)
+  expect survey.groups.size == 1 and survey.fragments.is_empty()
+}
+
 test "a workshop's name ignores case and the spaces around it" {
   survey = Survey.parse(header + "b, école ,1,2,3\na,École,1,2,3")
   expect survey.groups.map(group => (group.name, group.sherds.size)) == [("École", 2)]
