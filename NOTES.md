@@ -27,7 +27,8 @@
 
 ## Other rules
 
-- A workshop of `?`, `-`, `unknown`, `NA` or `n/a`, in any case, marks a fragment, as a blank does.
+- A workshop cell marks a fragment if it's blank, is only punctuation, or is `unknown`, `unassigned`,
+  `NA`, `N/A` or `N.A.`, in any case and with any punctuation around it.
 - Workshop names that differ only in case are one workshop. Two samples or two elements can't have
   exactly the same name.
 - A blank, zero, negative or `n.d.` reading is refused, with its line, since it gives no limit to

@@ -1,12 +1,13 @@
 // Sorts the file's samples into the workshops' sherds and the loose fragments.
 part proofs/survey
 
+import unicode
 import ./matrix { Vector }
 import ./reading { Reading }
 import ./sheet { Row, Sheet }
 
-// What people write in the workshop column of a loose fragment, in lower case.
-const unknown_origins: List<Text> = ["", "?", "-", "unknown", "na", "n/a"]
+// What people write in the workshop column of a loose fragment, as `bare_origin` gives it.
+const unknown_origins: List<Text> = ["", "unknown", "unassigned", "na", "n/a", "n.a"]
 
 // `readings` follows the order of the survey's elements.
 pub data Sample { name: Text, readings: List<Reading> }
@@ -37,13 +38,13 @@ pub fn Survey.parse(text: Str) -> Survey { Survey.of(Sheet.parse(text)) }
 
 // This repeats the list in NOTES.md, so that a slip in `unknown_origins` breaks a claim.
 spec fn is_fragment(row: Row) -> Bool {
-  origin = row.origin.lower_ascii()
+  origin = bare_origin(row)
   origin == ""
-    or origin == "?"
-    or origin == "-"
     or origin == "unknown"
+    or origin == "unassigned"
     or origin == "na"
     or origin == "n/a"
+    or origin == "n.a"
 }
 
 fn Survey.of(sheet: Sheet) -> Survey {
@@ -115,7 +116,15 @@ fn by_name(take rows: List<Row>) -> List<Row> {
 fn is_unknown(row: Row) -> Bool {
   claim result == is_fragment(row)
 
-  unknown_origins.has(row.origin.lower_ascii())
+  unknown_origins.has(bare_origin(row))
+}
+
+// The workshop's key without the punctuation around it, so "??" is "" and "#N/A" is "n/a".
+fn bare_origin(row: Row) -> Text { unicode.trim_where(row.origin_key, c => is_filler(c)) }
+
+// Unicode counts the minus sign as a symbol. Other symbols are kept, as they may be potters' marks.
+fn is_filler(c: Char) -> Bool {
+  c.is_space() or c == '−' or unicode.category(c).label.starts_with("P")
 }
 
 // "Harbour" and "harbour" are one workshop, which is spelled as its first sherd spells it.
