@@ -68,3 +68,9 @@ test "fragments that are marked ?? are fragments, and leave the axes alone" {
   expect study_of(valley.replace(",,", ",??,")).findings.size == 8
   expect study_of(valley.replace(",,", ",??,")).atlas == study_of(valley).atlas
 }
+
+test "a no-break space in some of a workshop's rows doesn't split it in two" {
+  study = study_of(valley.replace("Red Quarry,8", "Red\u{a0}Quarry,8"))
+  expect study.findings[2].workshops(:likely).size == 1
+  expect study.atlas.workshops.size == 4
+}
