@@ -70,6 +70,37 @@ test "a workshop's name ignores case and the spaces around it" {
   expect survey.groups.map(group => (group.name, group.sherds.size)) == [("École", 2)]
 }
 
+table Unseen  | text: Str  | is_gap: Bool {
+  space       | " "        | true
+  tab         | "\t"       | true
+  line_break  | "\n"       | true
+  no_break    | "\u{a0}"   | true
+  thin        | "\u{2009}" | true
+  wide        | "\u{3000}" | true
+  zero_width  | "\u{200b}" | false
+  soft_hyphen | "\u{ad}"   | false
+  direction   | "\u{200e}" | false
+  order_mark  | "\u{feff}" | false
+}
+
+test "workshop cells that read the same are the same, whatever can't be seen in them" (
+  unseen: [List<Unseen>; 3],
+) {
+  [before, between, after] =
+    unseen.map(run => run.map(part => part.text).join("")) else panic("it has three")
+  survey = Survey.parse(
+    header + """
+      a,Red Quarry,1,2,3
+      b,RedQuarry,1,2,3
+      c,"{before}Red{between}Quarry{after}",1,2,3
+      d,"{before}{between}{after}",1,2,3
+      """
+  )
+  names = survey.groups.map(group => group.sherds.map(sherd => sherd.name).join(""))
+  expect names == if unseen[1].any(part => part.is_gap) { ["ac", "b"] } else { ["a", "bc"] }
+  expect survey.fragments.size == 1
+}
+
 test "a spreadsheet's export is read" {
   survey = Survey.parse("\u{feff}Sample,Workshop,Fe,Al,Cs\r\n\"pit 4, rim\",, 1 ,2,3\r\n,,,,\r\n")
   expect survey.fragments.map(fragment => fragment.name) == ["pit 4, rim"]
