@@ -29,8 +29,9 @@
 
 - A workshop cell marks a fragment if it's blank, is only punctuation, or is `unknown`, `unassigned`,
   `NA`, `N/A` or `N.A.`, in any case and with any punctuation around it.
-- Workshop names that differ only in case are one workshop. Two samples or two elements can't have
-  exactly the same name.
+- Workshop names are one workshop if they differ only in case, in invisible characters, or in the
+  kind and number of spaces between words. Two samples or two elements can't have exactly the same
+  name.
 - A blank, zero, negative or `n.d.` reading is refused, with its line, since it gives no limit to
   substitute. Rows that are wholly blank are skipped.
 - The run is refused if there are fewer than three known sherds, or they vary in only one direction.

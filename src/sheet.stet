@@ -13,7 +13,7 @@ BadLine is Shown {
   fn text(self) -> Text { "line {@line}: {@problem}" }
 }
 
-// `origin` is the row's workshop cell, and `origin_key` is the same however that's capitalized.
+// `origin` is the row's workshop cell, and `origin_key` is the same for cells that read the same.
 pub data Row { sample: Sample, origin: Text, origin_key: Text }
 
 // The file so far. `elements` is sorted by name, and `rows` is in the file's order.
@@ -71,6 +71,16 @@ fn read_sheet(text: Str) -> Sheet {
 
 fn trimmed(cells: [Text]) -> List<Text> { cells.map(cell => copy unicode.trim(cell)) }
 
+// Leaves out case, invisible characters, and the kind and number of spaces between words.
+fn key_of(name: Str) -> Text {
+  var visible = ""
+  for c in name.chars {
+    if not unicode.is_default_ignorable(c) { visible.push_char(c) }
+  }
+
+  unicode.name_key(unicode.words(visible).join(" "))
+}
+
 fn Sheet.new(header: [Text], line: Int) -> Sheet {
   claim if succeeds { result.header == header and result.rows.is_empty() }
 
@@ -108,7 +118,7 @@ spec fn is_read_from(row: Row, cells: [Text], header: [Text], elements: [Text]) 
   2 <= cells.size == header.size
     and row.sample.name == cells[0]
     and row.origin == cells[1]
-    and row.origin_key == unicode.name_key(cells[1])
+    and row.origin_key == key_of(cells[1])
     and row.sample.readings.size == elements.size
     and every position in 2..cells.size {
       elements.has(header[position]) and every index, reading in row.sample.readings {
@@ -157,6 +167,6 @@ fn Sheet.add(edit self, cells: [Text], line: Int) {
   @rows.push(Row {
     sample: Sample { name, readings },
     origin: cells[1],
-    origin_key: unicode.name_key(cells[1]),
+    origin_key: key_of(cells[1]),
   })
 }
