@@ -13,6 +13,15 @@ fn line_with(text: Str, words: Str) -> Text {
   text.lines().first_where(line => line.contains(words)) else panic("no line has {words}")
 }
 
+// What a layer shows on paper, where there are no titles to point at. It leaves out the spaces,
+// since a line may end at any of them.
+fn printed(drawn: Str) -> Text {
+  words = drawn.split_text("</text>").map(before => before.cut_last('>').1 else "")
+  unspaced(words.join(""))
+}
+
+fn unspaced(text: Str) -> Text { text.words().list().join("") }
+
 test "every workshop is outlined, every element has an arrow, and every sherd a dot" {
   picture = picture_of(valley)
   expect layer(picture, "outlines").count("<polygon") == 4
@@ -187,4 +196,13 @@ test "a damaged file is drawn or refused, and never crashes" (position: u16, new
   if new_byte is some(byte) { input[index] = byte } else { input.truncate(index) }
   picture = picture_of(input.utf8_lossy()) catch _ { return }
   expect picture.ends_with("</svg>\n")
+}
+
+test "the list still gives all of a finding that's too long for one line" {
+  text = valley
+    .replace("Harbour", "La Graufesenque calcareous fabric 1")
+    .replace("F5 amphora toe", "1987.412.15 amphora toe from trench IV")
+  expect printed(layer(picture_of(text), "ledger")).contains(
+    unspaced("trench IV: unassigned, only looks like La Graufesenque calcareous fabric 1")
+  )
 }
