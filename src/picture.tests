@@ -206,3 +206,40 @@ test "the list still gives all of a finding that's too long for one line" {
     unspaced("trench IV: unassigned, only looks like La Graufesenque calcareous fabric 1")
   )
 }
+
+type Repeats = Int where 0 <= it <= 30
+
+// The valley with longer names, a twin of Harbour, and a workshop that's too small to measure.
+fn wordy_valley(padding: Str) -> Text {
+  twins = List.filled_by(9, i => row_like("HB-0{i + 1}", "T{i}", "{padding}Twin")).join("")
+  var text = valley + twins + row_like("F7", "A1", "{padding}Annex")
+  for name in ["Harbour", "Red Quarry", "Cs", "F3 lamp", "F5 amphora toe"] {
+    text = text.replace(name, padding + name)
+  }
+
+  text
+}
+
+test "however long the names are, the page prints each finding and note whole" (repeats: Repeats) {
+  padding = each("Long name ", "1987.4/", "景德镇").repeat(repeats)
+  study = study_of(wordy_valley(padding))
+  view = Frame.around(study.atlas.low, study.atlas.high)
+  picture = render(study)
+  listing = printed(layer(picture, "ledger"))
+  labeled = printed(layer(picture, "labels"))
+  for finding in study.findings {
+    name = finding.sample.name
+    expect listing.contains(unspaced("{name}: {fragments.conclusion(study, finding)} Nearest is"))
+    limit = finding.comparisons[0].limit.to_fixed(2)
+    expect listing.contains(unspaced("(limit {limit}){fragments.remarks(study, finding, view)}"))
+
+    // A label may be left out, or be just a name, but it never gives a part of a finding.
+    if labeled.contains(unspaced("{name} likely")) {
+      expect labeled.contains(unspaced(name + fragments.assignment(study, finding)))
+    }
+  }
+
+  notes = printed(layer(picture, "key"))
+  expect notes.contains(unspaced("({padding}Cs)")) and notes.contains(unspaced("{padding}Annex"))
+  expect not picture.contains("…")
+}
