@@ -44,6 +44,7 @@
 - A fragment that fits several workshops is labeled with all of them. "Nearest" goes by the distance
   as a multiple of each workshop's limit.
 - The arrows share one stretch, which is chosen to fit the plot, so the ticks don't measure them.
-- A label that doesn't fit is cut down to its name, or else left out and counted under the plot. The
-  list has every fragment. Colors repeat after eight workshops.
+- Long names and findings are wrapped, and never cut short. A label that doesn't fit gives just its
+  name, or else is left out and counted under the plot. The list has every fragment. Colors repeat
+  after eight workshops.
 - `--out` is refused if it names FILE, or any file that holds exactly the readings that came in.

@@ -2,7 +2,7 @@
 import markup
 import vectors { vec2 }
 import ./frame { Pixel }
-import ./lettering
+import ./lettering { line_height }
 import ./marks { Section, ink, muted }
 import ./reading
 import ./spread
@@ -10,6 +10,7 @@ import ./study { Study }
 
 const row_height = 26.0
 const columns = 3
+const caption_indent = 20.0
 
 table Entry  | words: Str {
   sherd      | "Sherd of known origin"
@@ -24,17 +25,18 @@ pub fn draw(study: Study, top: F64) -> Section {
   var parts = List<Html>()
   for index, entry in Entry.all {
     at = symbol_place(top, index / columns, index % columns)
-    parts.push("{symbol(entry, at)}{caption(at, entry.words)}")
+    parts.push("{symbol(entry, at)}{caption(at, [entry.words])}")
   }
 
-  var row = Entry.all.size.ceil_div(columns)
+  var bottom = top + F64(Entry.all.size.ceil_div(columns)) * row_height
   for (drawn_symbol, words) in notes(study) {
-    at = symbol_place(top, row, 0)
-    parts.push("<g transform='translate({marks.pair(at)})'>{drawn_symbol}</g>{caption(at, words)}")
-    row += 1
+    at = symbol_place(bottom, 0, 0)
+    lines = lettering.wrapped(words, frame.right - at.x - caption_indent)
+    parts.push("<g transform='translate({marks.pair(at)})'>{drawn_symbol}</g>{caption(at, lines)}")
+    bottom += row_height + F64(lines.size - 1) * line_height
   }
 
-  Section { drawn: "<g id='key'>{parts}</g>", bottom: top + F64(row) * row_height }
+  Section { drawn: "<g id='key'>{parts}</g>", bottom }
 }
 
 fn symbol_place(top: F64, row: Int, column: Int) -> Pixel {
@@ -42,9 +44,8 @@ fn symbol_place(top: F64, row: Int, column: Int) -> Pixel {
   vec2(frame.left + 12.0 + F64(column) * column_width, top + (F64(row) + 0.5) * row_height)
 }
 
-fn caption(at: Pixel, words: Str) -> Html {
-  start = at + vec2(20.0, 0.0)
-  marks.text(start, lettering.shortened(words, frame.right - start.x))
+fn caption(at: Pixel, lines: [Text]) -> Html {
+  marks.paragraph(at + vec2(caption_indent, 0.0), lines, line_height)
 }
 
 fn symbol(entry: Entry, at: Pixel) -> Html {

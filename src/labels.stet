@@ -20,8 +20,10 @@ const max_untied_gap = 9.0
 
 data Line { words: Text, color: Text }
 
-// The first line is a name, and is bold.
-data Label { target: Target, lines: List<Line>, is_italic: Bool = false }
+// The name is bold, and the finding goes below it.
+data Label { target: Target, name: List<Line>, finding: List<Line> = [], is_italic: Bool = false }
+
+fn Label.lines(self) -> List<Line> { @name + @finding }
 
 // `omitted` counts the labels that there was no room for.
 pub data Labeling { drawn: Html, omitted: Int }
@@ -30,8 +32,7 @@ pub fn draw(study: Study, view: Frame) -> Labeling {
   var space = space_around_symbols(study, view), drawn = List<Html>(), omitted = 0
   for label in labels_by_priority(study, view) {
     // A name alone is better than nothing, since the list under the plot says the rest.
-    placed =
-      place(label, edit space) else place(Label { ..label, lines: [label.lines[0]] }, edit space)
+    placed = place(label, edit space) else place(Label { ..label, finding: [] }, edit space)
     if placed is some(html) { drawn.push(html) } else { omitted += 1 }
   }
 
@@ -39,14 +40,15 @@ pub fn draw(study: Study, view: Frame) -> Labeling {
 }
 
 fn place(label: Label, edit space: LabelSpace) -> Html? {
-  widest = label.lines.map(line => lettering.width(line.words)).max() else panic("there's a name")
-  size = vec2(widest + 4.0, F64(label.lines.size) * line_height)
+  lines = label.lines()
+  widest = lines.map(line => lettering.width(line.words)).max() else panic("there's a name")
+  size = vec2(widest + 4.0, F64(lines.size) * line_height)
   area = try space.find_room(label.target, size)
   draw_label(label, area, edit space)
 }
 
-fn Line.new(words: Str, color: Str) -> Line {
-  Line { words: lettering.shortened(words, max_label_width), color }
+fn lines_of(text: Str, color: Str) -> List<Line> {
+  lettering.wrapped(text, max_label_width).map(words => Line { words, color })
 }
 
 fn space_around_symbols(study: Study, view: Frame) -> LabelSpace {
@@ -76,14 +78,14 @@ fn labels_by_priority(study: Study, view: Frame) -> List<Label> {
   var labels = List<Label>()
   for index, tip in plot.arrow_tips(study, view) {
     target = Target { center: tip, radius: 3.0, heading: tip - plot.origin(view) }
-    labels.push(Label { target, lines: [Line(study.elements[index], marks.muted)] })
+    labels.push(Label { target, name: lines_of(study.elements[index], marks.muted) })
   }
 
   for index, workshop in study.atlas.workshops {
     target = workshop_target(workshop, view)
     labels.push(Label {
       target,
-      lines: [Line(workshop.name, marks.workshop_color(index))],
+      name: lines_of(workshop.name, marks.workshop_color(index)),
       is_italic: true,
     })
   }
@@ -116,15 +118,13 @@ fn fragment_target(finding: Finding, view: Frame) -> Target {
 
 fn fragment_label(study: Study, finding: Finding, view: Frame) -> Label {
   color = fragments.color(finding)
-  var lines: List<Line> = [
-    Line(finding.sample.name, color),
-    Line(fragments.assignment(study, finding), color),
-  ]
+  var lines = lines_of(fragments.assignment(study, finding), color)
   if fragments.is_lookalike(finding) {
-    lines.push(Line(fragments.warning(study, finding), marks.warning))
+    lines += lines_of(fragments.warning(study, finding), marks.warning)
   }
 
-  Label { target: fragment_target(finding, view), lines }
+  name = lines_of(finding.sample.name, color)
+  Label { target: fragment_target(finding, view), name, finding: lines }
 }
 
 fn draw_label(label: Label, area: Area, edit space: LabelSpace) -> Html {
@@ -134,7 +134,7 @@ fn draw_label(label: Label, area: Area, edit space: LabelSpace) -> Html {
   if (end - center).length() > label.target.radius + max_untied_gap {
     start = center + (end - center).normalize_or_zero() * label.target.radius
     space.reserve_line(start, end)
-    parts.push("<g stroke-dasharray='2 2'>{marks.line(start, end, label.lines[0].color)}</g>")
+    parts.push("<g stroke-dasharray='2 2'>{marks.line(start, end, label.name[0].color)}</g>")
   }
 
   // The text keeps to the side that's nearest its symbol, since its width is only an estimate.
@@ -146,10 +146,10 @@ fn draw_label(label: Label, area: Area, edit space: LabelSpace) -> Html {
     (area.center().x, "middle")
   }
 
-  for index, line in label.lines {
+  for index, line in label.lines() {
     y = area.low.y + (F64(index) + 0.5) * line_height
     text = marks.text(vec2(x, y), line.words, anchor, line.color)
-    parts.push(if index == 0 { marks.bold(text) } else { text })
+    parts.push(if index < label.name.size { marks.bold(text) } else { text })
   }
 
   if label.is_italic { "<g font-style='italic'>{parts}</g>" } else { "{parts}" }

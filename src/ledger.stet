@@ -10,7 +10,8 @@ import ./marks { Section, muted }
 import ./study { Study }
 
 const heading_height = 46.0
-const row_height = 38.0
+const line_spacing = 15.0
+const row_padding = 4.0
 const words_left = frame.left + 32.0
 const strip_left = 660.0
 const strip_right = frame.right - 12.0
@@ -23,10 +24,11 @@ const farthest_shown = 16.0
 pub fn draw(study: Study, view: Frame, top: F64) -> Section {
   if study.findings.is_empty() { return Section { drawn: "", bottom: top } }
   rows_top = top + heading_height
-  bottom = rows_top + F64(study.findings.size) * row_height
-  var rows = List<Html>()
-  for index, finding in study.findings {
-    rows.push(draw_row(study, finding, view, rows_top + F64(index) * row_height))
+  var rows = List<Html>(), bottom = rows_top
+  for finding in study.findings {
+    row = draw_row(study, finding, view, bottom)
+    rows.push(row.drawn)
+    bottom = row.bottom
   }
 
   Section { drawn: "<g id='ledger'>{draw_heading(rows_top, bottom)}{rows}</g>", bottom }
@@ -67,22 +69,26 @@ fn draw_heading(rows_top: F64, bottom: F64) -> Html {
     """
 }
 
-fn draw_row(study: Study, finding: Finding, view: Frame, top: F64) -> Html {
-  middle = top + row_height / 2.0
+// A row is as tall as its words need.
+fn draw_row(study: Study, finding: Finding, view: Frame, top: F64) -> Section {
+  room = strip_left - 20.0 - words_left
+  summary = lettering.wrapped("{finding.sample.name}: {fragments.conclusion(study, finding)}", room)
+  details =
+    lettering.wrapped(nearest(study, finding) + fragments.remarks(study, finding, view), room)
+  summary_at = vec2(words_left, top + row_padding + line_spacing / 2.0)
+  details_at = summary_at + vec2(0.0, F64(summary.size) * line_spacing)
+  upper = marks.paragraph(summary_at, summary, line_spacing)
+  lower = marks.paragraph(details_at, details, line_spacing, muted)
+
+  bottom = top + F64(summary.size + details.size) * line_spacing + 2.0 * row_padding
+  middle = (top + bottom) / 2.0
   rule = marks.line(vec2(frame.left, top), vec2(frame.right, top), "#e2dacd")
   symbol =
     fragments.symbol(finding, Place { pixel: vec2(frame.left + 12.0, middle), is_pinned: false })
-  room = strip_left - 20.0 - words_left
-  summary =
-    "{lettering.shortened(finding.sample.name, room / 2.0)}: {fragments.conclusion(study, finding)}"
-  details = nearest(study, finding) + fragments.remarks(study, finding, view)
-  upper = marks.text(vec2(words_left, middle - 7.5), lettering.shortened(summary, room))
-  lower =
-    marks.text(vec2(words_left, middle + 7.5), lettering.shortened(details, room), color: muted)
 
   // The nearest is drawn last, so that nothing hides it.
   dots = finding.comparisons.reversed().map(comparison => draw_distance(study, comparison, middle))
-  "{rule}{symbol}{marks.bold(upper)}{lower}{dots}\n"
+  Section { drawn: "{rule}{symbol}{marks.bold(upper)}{lower}{dots}\n", bottom }
 }
 
 fn nearest(study: Study, finding: Finding) -> Text {

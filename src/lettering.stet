@@ -1,5 +1,6 @@
 // Estimates how much room text takes. The viewer chooses the font, so this errs on the wide side.
 import unicode
+import unicode/wrapping
 
 pub const line_height = 14.0
 
@@ -19,19 +20,28 @@ pub fn width(text: Str) -> F64 {
   total
 }
 
-// Cuts off what doesn't fit, and shows that with an ellipsis.
-pub fn shortened(text: Str, max_width: F64) -> Text {
-  if width(text) <= max_width { return text }
-  var kept = "", used = width("…")
-  for c in text.chars {
-    used += char_width(c)
-    if used > max_width { break }
-    kept.push_char(c)
-  }
-
-  kept + "…"
+// Breaks text into lines that fit, at its spaces where it can. Nothing is ever cut off.
+pub fn wrapped(text: Str, max_width: F64) -> List<Text> {
+  wrapping.at_spaces(text, max_width, word => width(word)).flat_map(line => broken(line, max_width))
 }
 
-expect shortened("banana", 42.0) == "banana"
-expect shortened("banana", 41.0) == "bana…"
-expect shortened("景德镇窑", 41.0) == "景德…"
+// An accession number or a Chinese name may have no space to break at.
+fn broken(text: Str, max_width: F64) -> List<Text> {
+  var lines = List<Text>(), line = "", used = 0.0
+  for letter in unicode.graphemes(text) {
+    if used + width(letter) > max_width and not line.is_empty() {
+      lines.push(replace(edit line, ""))
+      used = 0.0
+    }
+
+    line.add(letter)
+    used += width(letter)
+  }
+
+  lines + [line]
+}
+
+expect wrapped("banana", 42.0) == ["banana"]
+expect wrapped("banana", 41.0) == ["banan", "a"]
+expect wrapped("a banana", 45.0) == ["a", "banana"]
+expect wrapped("景德镇窑", 41.0) == ["景德", "镇窑"]

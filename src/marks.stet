@@ -81,4 +81,11 @@ pub fn text(at: Pixel, words: Str, anchor: Str = "start", color: Str = ink) -> H
   "<text x='{px(baseline.x)}' y='{px(baseline.y)}' text-anchor='{anchor}' fill='{color}'>{words}</text>\n"
 }
 
+// The first line is centered on the height of `at`, and each of the others is `spacing` lower.
+pub fn paragraph(at: Pixel, lines: [Text], spacing: F64, color: Str = ink) -> Html {
+  drawn =
+    List.filled_by(lines.size, i => text(at + vec2(0.0, F64(i) * spacing), lines[i], color: color))
+  "{drawn}"
+}
+
 pub fn bold(text: Html) -> Html { "<g font-weight='bold'>{text}</g>" }
