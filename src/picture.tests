@@ -89,6 +89,11 @@ test "even the wildest fragment leaves the drawn atlas as it was" {
   expect wild.contains("F9: unassigned; off the plot; substituted: Fe")
 }
 
+test "a fragment that's just inside the plot's edge isn't called off the plot" {
+  picture = picture_of(valley + "F9,,8.63,4.2,22,2.23,0.492,828,173,84.2,95.2,4.14")
+  expect picture.contains("<title>F9: likely Harbour</title>")
+}
+
 test "the plot names each element, workshop, fragment and finding" {
   picture = picture_of(valley)
   words = each(
