@@ -18,6 +18,7 @@ pub data Place { pixel: Pixel, is_pinned: Bool }
 
 // Zooming out for a distant fragment would let it change the axes, so it's pinned to the edge.
 pub fn place(finding: Finding, view: Frame) -> Place {
+  claim result.is_pinned == not frame.is_on_plot(view.pixel(finding.point))
   claim result.is_pinned or identical(result.pixel, view.pixel(finding.point))
 
   pixel = view.pixel(finding.point)
