@@ -6,7 +6,7 @@ import ./marks
 import ./plot
 import ./study { Study }
 
-// How far inside the plot's edge a fragment is pinned, if it lies any farther out.
+// How far inside the plot's edge a fragment is pinned, if it lies off the plot.
 const pin_inset = 10.0
 
 pub fn draw(study: Study, view: Frame) -> Html {
@@ -22,9 +22,9 @@ pub fn place(finding: Finding, view: Frame) -> Place {
   claim result.is_pinned or identical(result.pixel, view.pixel(finding.point))
 
   pixel = view.pixel(finding.point)
+  if frame.is_on_plot(pixel) { return Place { pixel, is_pinned: false } }
   step = pixel - frame.middle()
   share = frame.steps_to_edge(frame.middle(), step, pin_inset)
-  if share >= 1.0 { return Place { pixel, is_pinned: false } }
   Place { pixel: frame.middle() + step * share, is_pinned: true }
 }
 
