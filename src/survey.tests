@@ -106,6 +106,10 @@ test "a spreadsheet's export is read" {
   expect survey.fragments.map(fragment => fragment.name) == ["pit 4, rim"]
 }
 
+test "a spreadsheet whose first row is empty is read" {
+  expect problem_with(",,,,\n" + header + "f,,1,2,3") == "none"
+}
+
 test "a bad header is refused" {
   expect problem_with("") == "line 1: there's no header"
   expect problem_with(each("sample,workshop,Fe,Al", "sample,Ca,Fe,Al,Cs", "k1,workshop,1,2,3"))
