@@ -110,6 +110,15 @@ test "a spreadsheet whose first row is empty is read" {
   expect problem_with(",,,,\n" + header + "f,,1,2,3") == "none"
 }
 
+test "blank rows change nothing, wherever they are" (places: List<u8>) {
+  var lines: List<Text> = ["sample,workshop,Fe,Al,Cs", "a,Bay,1,2,3", "f,,3,2,<1"]
+  expected = Survey.parse(lines.join("\n"))
+  blank = each("", " ", ",", ",,,,", " ,\t,\"\"")
+  for place in places { lines.insert(Int(place) % (lines.size + 1), blank) }
+  expect Survey.parse(lines.join("\n")) == expected
+  expect problem_with("{blank}\n".repeat(places.size)) == "line 1: there's no header"
+}
+
 test "a bad header is refused" {
   expect problem_with("") == "line 1: there's no header"
   expect problem_with(each("sample,workshop,Fe,Al", "sample,Ca,Fe,Al,Cs", "k1,workshop,1,2,3"))
