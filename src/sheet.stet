@@ -58,18 +58,24 @@ fn read_sheet(text: Str) -> Sheet {
     }
   }
 
-  var reader = csv.reader(text, ',')
-  if not reader.next() { fail BadLine { line: 1, problem: "there's no header" } }
-  var sheet = Sheet.new(trimmed(reader.row), reader.line)
+  var reader = csv.reader(text, ','), header = List<Text>()
+  while is_blank(header) {
+    if not reader.next() { fail BadLine { line: 1, problem: "there's no header" } }
+    header = trimmed(reader.row)
+  }
+
+  var sheet = Sheet.new(header, reader.line)
   while reader.next() {
     cells = trimmed(reader.row)
-    if not cells.all(cell => cell.is_empty()) { sheet.add(cells, reader.line) }
+    if not is_blank(cells) { sheet.add(cells, reader.line) }
   }
 
   sheet
 }
 
 fn trimmed(cells: [Text]) -> List<Text> { cells.map(cell => copy unicode.trim(cell)) }
+
+fn is_blank(cells: [Text]) -> Bool { cells.all(cell => cell.is_empty()) }
 
 // Leaves out case, invisible characters, and the kind and number of spaces between words.
 fn key_of(name: Str) -> Text {
