@@ -22,10 +22,14 @@ own unit. The readings in examples/valley.csv are made up.
     HB-03,Harbour,7.9,4.6,11.0,3.6
     lamp,,8.9,6.4,3.3,<2.3
 
-Leave the workshop blank for a fragment. Write `<2.3` for a reading below a detection limit of 2.3,
-and 0.65 times the limit is used in its place. A workshop needs three sherds to be outlined and
-measured, and about three for each element to be measured well. [METHOD.md](METHOD.md) says how
-distances and limits are worked out, for small workshops as well as large ones.
+Leave the workshop blank for a fragment, or write `?`, `unknown` or `N/A`. Most other words, even
+`none` or `Harbour?`, make a workshop of that name.
+
+Write `<2.3` for a reading below a detection limit of 2.3, and 0.65 times the limit is used in its
+place. A workshop needs three sherds to be outlined and measured, and about three for each element to
+be measured well. Every sherd is trusted, so one that's put in the wrong workshop can cause false
+matches. [METHOD.md](METHOD.md) says how distances and limits are worked out, for small workshops as
+well as large ones.
 
 ## The picture
 
@@ -48,7 +52,7 @@ files. No rule depends on a check at run time, apart from the refusal of bad inp
 - Proved: a row of unknown origin is a fragment, and is in no workshop. Every other row is in just
   one workshop, with the rows that name the same one.
 - Only tested: splitting the CSV into trimmed cells, which headers are accepted, which spellings
-  count as one workshop, and the value that's substituted.
+  count as one workshop or as an unknown origin, and the value that's substituted.
 
 **Fragments never move the axes, and the order of rows doesn't matter**
 - Proved: files with the same known rows give the same workshops, and the axes, outlines, limits and
@@ -63,9 +67,10 @@ files. No rule depends on a check at run time, apart from the refusal of bad inp
 **One scale**
 - Proved: sherds and fragments are placed on the same axes, and the picture has one rule for turning
   a point into a pixel. By that rule, a step across the plot is as long as the same step up it, to a
-  millionth of a pixel. This is for scales of up to 10²⁰ pixels a unit. The range holds every sherd.
-- Only tested: that the scale stays in those bounds, that the range is no wider than it should be,
-  that the grid is square, and the arrows' directions and lengths.
+  millionth of a pixel. This is for scales of up to 10²⁰ pixels a unit.
+- Proved: a fragment is pinned to the edge just if it lies off the plot, and otherwise keeps its place.
+- Only tested: that the scale stays in those bounds, that the plot holds every sherd and is no wider
+  than it should be, that the grid is square, and the directions of arrows and pinned fragments.
 
 **Findings**
 - Proved: a fragment is compared once with each workshop of three or more sherds, by that workshop's
@@ -79,12 +84,12 @@ files. No rule depends on a check at run time, apart from the refusal of bad inp
 
 **What's shown**
 - Proved: the table has a row for each comparison, nearest first, with its own workshop, distance,
-  limit and verdict, and it names every substituted element. The list under the plot words a
-  comparison with its own distance and limit, and calls the first one the nearest.
+  limit and verdict, and it names each of the fragment's substituted elements. The list under the
+  plot words a comparison with its own distance and limit, and calls the first one the nearest.
 - Proved: a fragment's symbol is given a ring just if it's a lookalike, and a sample's symbol is
   asked to be hollow just if it has a substituted reading.
 - Only tested: the SVG and CSV text that those become, that every sample is drawn, the labels and
-  the key, and that a fragment pinned to the edge is never inside an outline.
+  the key, that long findings are printed whole, and that a pinned fragment is never inside an outline.
 
-The command's options, files and exit codes are only tested. So is its size: 11,000 samples of 40
-elements take less than a second.
+The command's options, files and exit codes are only tested, as is its refusal to save over the
+readings. So is its size: 11,000 samples of 40 elements take less than a second.
