@@ -8,11 +8,21 @@
   element, which few collections have. A smaller workshop is still measured, with the shortfall
   made up by assuming that its elements vary independently. Its limit is then approximate, and
   mostly generous: in noisy simulated clays, workshops of 3 to 12 sherds accepted up to 3 in 100
-  pots that had ten times too much of one element.
+  pots that had ten times too much of one element. With the example's workshops cut to 3 sherds each,
+  its unrelated tile matched Harbour in 13 of 200 draws, and with 5 sherds, in none.
 - **Does "never influence the axes" cover their range?** It's taken to. A fragment that falls
   outside the plot is pinned to the edge, and the plot doesn't zoom out for it.
-- **Should a stray known sherd be set aside?** None is. A mistyped or misattributed sherd widens its
-  workshop's outline, and lets more fragments match it.
+- **Should a stray known sherd be flagged, or set aside?** Neither is done, and it matters. Of the
+  171 ways to put one of the example's sherds in a wrong workshop, 133 give a fragment a false
+  match, with no warning. Each sherd could be checked against the rest of its workshop.
+- **Which other words mean an unknown origin?** `none`, `NULL`, `NaN` and a doubtful `Harbour?` each
+  make a workshop, and so move the axes. Some such words are real places, so they aren't guessed at.
+  The other way is to refuse them.
+- **Should a high detection limit count against a match?** It does. The example's jug handle matches
+  Harbour with Cs at 4.14, but not with `<20`, which is read as 13. That element could be left out.
+- **Should the table say more?** Its `substituted` column has only the fragment's elements, and not
+  the workshop's, and joins them with spaces even if a name has one. A distance and its limit can both
+  print as 5.74 and not match. Changing any of these would change the table's format.
 
 ## Rules that must always hold
 
@@ -47,4 +57,6 @@
 - Long names and findings are wrapped, and never cut short. A label that doesn't fit gives just its
   name, or else is left out and counted under the plot. The list has every fragment. Colors repeat
   after eight workshops.
-- `--out` is refused if it names FILE, or any file that holds exactly the readings that came in.
+- `--out` is refused if it names FILE, or any file that holds exactly the readings that came in. If
+  another program changes them on the way, as in `grep -v RB in.csv | clay-biplot`, their file isn't
+  protected.
