@@ -22,7 +22,10 @@ pub fn place(finding: Finding, view: Frame) -> Place {
   claim result.is_pinned or identical(result.pixel, view.pixel(finding.point))
 
   pixel = view.pixel(finding.point)
-  if frame.is_on_plot(pixel) { return Place { pixel, is_pinned: false } }
+  if frame.left <= pixel.x <= frame.right and frame.top <= pixel.y <= frame.bottom {
+    return Place { pixel, is_pinned: false }
+  }
+
   step = pixel - frame.middle()
   share = frame.steps_to_edge(frame.middle(), step, pin_inset)
   Place { pixel: frame.middle() + step * share, is_pinned: true }

@@ -57,7 +57,9 @@ pub proof fn both_axes_have_one_scale(view: Frame, a: Point, b: Point) {
 // No centered log ratio is over 1,500, so this is far more than a sample can reach.
 spec fn is_moderate(point: Point) -> Bool { point.x.abs() <= 1e20 and point.y.abs() <= 1e20 }
 
-pub fn is_on_plot(pixel: Pixel) -> Bool { left <= pixel.x <= right and top <= pixel.y <= bottom }
+pub spec fn is_on_plot(pixel: Pixel) -> Bool {
+  left <= pixel.x <= right and top <= pixel.y <= bottom
+}
 
 pub fn flipped(step: Point) -> Pixel { vec2(step.x, -step.y) }
 
