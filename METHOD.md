@@ -46,4 +46,7 @@ is rounded for printing.
 
 If w is 1, this is the textbook method apart from the 1% term. If w is less, the blend is this
 program's own choice and the 95% is approximate, so another program will give other distances.
-NOTES.md says how that did on simulated clays.
+
+The limit is then mostly generous. In noisy simulated clays, workshops of 3 to 12 sherds accepted up
+to 3 in 100 pots that had ten times too much of one element. With the example's workshops cut to 3
+sherds each, its unrelated tile matched Harbour in 13 of 200 draws, and with 5 sherds, in none.

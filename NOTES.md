@@ -2,27 +2,7 @@
 
 ## Open questions about the spec
 
-- **How far is "far"?** The spec gives no figure. The limit is set so that about 95 in 100 pots from
-  a workshop fall within it, so about 1 true member in 20 is left unassigned.
-- **What if a workshop has few sherds?** A full covariance needs about three sherds for each
-  element, which few collections have. A smaller workshop is still measured, with the shortfall
-  made up by assuming that its elements vary independently. Its limit is then approximate, and
-  mostly generous: in noisy simulated clays, workshops of 3 to 12 sherds accepted up to 3 in 100
-  pots that had ten times too much of one element. With the example's workshops cut to 3 sherds each,
-  its unrelated tile matched Harbour in 13 of 200 draws, and with 5 sherds, in none.
-- **Does "never influence the axes" cover their range?** It's taken to. A fragment that falls
-  outside the plot is pinned to the edge, and the plot doesn't zoom out for it.
-- **Should a stray known sherd be flagged, or set aside?** Neither is done, and it matters. Of the
-  171 ways to put one of the example's sherds in a wrong workshop, 133 give a fragment a false
-  match, with no warning. Each sherd could be checked against the rest of its workshop.
-- **Which other words mean an unknown origin?** `none`, `NULL`, `NaN` and a doubtful `Harbour?` each
-  make a workshop, and so move the axes. Some such words are real places, so they aren't guessed at.
-  The other way is to refuse them.
-- **Should a high detection limit count against a match?** It does. The example's jug handle matches
-  Harbour with Cs at 4.14, but not with `<20`, which is read as 13. That element could be left out.
-- **Should the table say more?** Its `substituted` column has only the fragment's elements, and not
-  the workshop's, and joins them with spaces even if a name has one. A distance and its limit can both
-  print as 5.74 and not match. Changing any of these would change the table's format.
+None.
 
 ## Rules that must always hold
 
@@ -44,6 +24,15 @@
   name.
 - A blank, zero, negative or `n.d.` reading is refused, with its line, since it gives no limit to
   substitute. Rows that are wholly blank are skipped.
+- A reading below a high detection limit is substituted like any other, and counts in the distance.
+- Known sherds are trusted as they're labeled. A stray one is neither flagged nor set aside.
+- A workshop's limit takes in about 95 in 100 of its pots, so about 1 true member in 20 is left
+  unassigned.
+- A workshop with fewer than about three sherds for each element is still measured, with the shortfall
+  made up by assuming that its elements vary independently. Its limit is then approximate.
+- The verdict is reached before rounding, so a distance and its limit can both print as 5.74 and not
+  match.
+- The plot's range ignores fragments. One that falls outside it is pinned to the edge.
 - The run is refused if there are fewer than three known sherds, or they vary in only one direction.
 - On each axis, the element that weighs most points right or up. In a tie, the first by name does.
 - If two directions vary equally, the axes are one of the many pairs that fit as well. It's the same

@@ -26,8 +26,11 @@ Leave the workshop blank for a fragment, or write `?`, `unknown` or `N/A`. Most 
 `none` or `Harbour?`, make a workshop of that name.
 
 Write `<2.3` for a reading below a detection limit of 2.3, and 0.65 times the limit is used in its
-place. A workshop needs three sherds to be outlined and measured, and about three for each element to
-be measured well. Every sherd is trusted, so one that's put in the wrong workshop can cause false
+place. **A high detection limit can turn away a true match.** The example's jug handle matches Harbour
+with Cs at 4.14, but not with `<20`, which is read as 13.
+
+A workshop needs three sherds to be outlined and measured, and about three for each element to be
+measured well. Every sherd is trusted, so one that's put in the wrong workshop can cause false
 matches. [METHOD.md](METHOD.md) says how distances and limits are worked out, for small workshops as
 well as large ones.
 
