@@ -51,6 +51,32 @@ test "readings that come on standard input aren't overwritten either" with scena
   })
 }
 
+test "readings that are filtered on their way in aren't overwritten" with scenarios {
+  with_tool(() => {
+    filtered = valley.lines().filter(line => not line.contains("RB")).join("\n")
+    expect run_command("-o in.csv", input: filtered)
+      == refusal(2, "--out would overwrite the readings")
+    expect read_file("in.csv") == valley
+  })
+}
+
+test "last season's readings aren't overwritten, but its table is" with scenarios {
+  with_tool(() => {
+    readings = "\u{feff},,,,\r\n\"Sample\", WORKSHOP ,Al,Fe,Cs\r\nk1,Bay,n.d.,4.4,3.9\r\n"
+    write_file("old.csv", readings)
+    expect run_command("in.csv --distances -o old.csv")
+      == refusal(2, "--out would overwrite the readings")
+    expect read_file("old.csv") == readings
+
+    write_file(
+      "table.csv",
+      "fragment,workshop,distance,limit,match,substituted\nsample,workshop,1.00,5.00,likely,\n",
+    )
+    expect run_command("in.csv --distances -o table.csv") == CommandResult {}
+    expect read_file("table.csv") == run_command("in.csv --distances").stdout
+  })
+}
+
 test "input that can't be used is refused" with scenarios {
   with_tool(() => {
     expect run_command("missing") == refusal(2, "\"missing\": no such file or folder")
