@@ -14,6 +14,7 @@ None.
 4. A fragment that's drawn inside a workshop's outline, and doesn't match it, is always marked.
 5. A reading below the detection limit is never passed off as a measured one.
 6. Reordering the rows of my file never changes the picture.
+7. Saving a picture or a table never destroys a file of readings.
 
 ## Other rules
 
@@ -46,6 +47,4 @@ None.
 - Long names and findings are wrapped, and never cut short. A label that doesn't fit gives just its
   name, or else is left out and counted under the plot. The list has every fragment. Colors repeat
   after eight workshops.
-- `--out` is refused if it names FILE, or any file that holds exactly the readings that came in. If
-  another program changes them on the way, as in `grep -v RB in.csv | clay-biplot`, their file isn't
-  protected.
+- An `--out` file that can't be read may hold readings, so it's left alone, and the exit code is 3.

@@ -11,6 +11,11 @@ one only appears to belong.
 It reads standard input if there's no file, and prints if there's no `-o`. It exits with 1 for
 readings that it can't use, 2 for a bad option or a file that it can't read, and 3 if it can't write.
 
+`-o` won't save over readings, and exits with 2 instead. It refuses the input file, and any regular
+file whose first row that isn't blank begins with the cells `sample` and `workshop`, whatever follows
+them. **Only such files are recognized.** Any other is replaced, even one that has readings under a
+title, between semicolons or in a spreadsheet's own format.
+
 ## The readings
 
 A UTF-8 CSV file, with a row for each sample and at least three elements. Each element can have its
@@ -94,5 +99,10 @@ files. No rule depends on a check at run time, apart from the refusal of bad inp
 - Only tested: the SVG and CSV text that those become, that every sample is drawn, the labels and
   the key, that long findings are printed whole, and that a pinned fragment is never inside an outline.
 
-The command's options, files and exit codes are only tested, as is its refusal to save over the
-readings. So is its size: 11,000 samples of 40 elements take less than a second.
+**Saving**
+- Proved: nothing is saved unless the check for readings at `-o` has just passed, and no file is
+  changed in any other way.
+- Only tested: that check itself, so which files are recognized as readings.
+
+The command's options, files and exit codes are otherwise only tested. So is its size: 11,000 samples
+of 40 elements take less than a second.

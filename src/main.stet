@@ -4,8 +4,13 @@ import io
 import system
 import ./distances
 import ./picture
+import ./sheet
 import ./study { Study }
 import ./survey { Survey }
+
+// Nothing is saved unless --out has just been checked, and no file is changed in any other way.
+claim before io.save_or_print(_, _) { last would_overwrite_readings(_) returned false }
+claim never uses files except [files.read, io.save_or_print]
 
 // Plots pottery by its chemistry, and matches loose fragments to known workshops.
 data Options {
@@ -16,22 +21,29 @@ data Options {
 
 Options is cli.Cli { file as "FILE", out as "-o --out OUT" }
 
-type Failure = bad_readings(Text) | read_failed(Text) | write_failed(Text) | out_is_input
+type Failure = bad_readings(Text) | read_failed(Text) | write_failed(Text) | out_is_readings
 
 fn read_input(file: cli.File?) -> List<u8> {
   reader = io.reader_or_stdin(file?.path())
   reader.read_all()
 }
 
-fn would_overwrite_input(options: Options, input: [u8]) -> Bool {
+fn would_overwrite_readings(options: Options) -> Bool {
   out = options.out else return false
   if options.file is some(file) and io.is_same_file(file.path(), out.path()) { return true }
 
-  // A pipe doesn't say which file it was fed from, so that file is known by its contents.
-  io.stat(out.path()) is some(stat)
-    and stat.kind is :file
-    and stat.size == input.size
-    and io.read(out.path()) == input
+  // Reading from a stream could wait forever, or take what was meant for another program.
+  io.stat(out.path()) is some(stat) and stat.kind is :file and holds_readings(out.path())
+}
+
+// The file may be of any size, so only its start is read.
+fn holds_readings(path: Path) -> Bool {
+  var reader = io.reader(path), wanted = 1
+  while reader.fill(wanted) >= wanted and sheet.opening_size(reader.buffered()) is none {
+    wanted *= 2
+  }
+
+  sheet.begins_like_readings(reader.buffered())
 }
 
 fn run(options: Options) {
@@ -40,11 +52,11 @@ fn run(options: Options) {
   survey = Survey.parse(text) catch error { fail Failure.bad_readings("{error}") }
   study = Study.of(survey) catch error { fail Failure.bad_readings(error.message) }
   output = if options.distances { distances.render(study) } else { picture.render(study) }
-  save(options, input, output) catch io.Error(error) { fail Failure.write_failed("{error}") }
+  save(options, output) catch io.Error(error) { fail Failure.write_failed("{error}") }
 }
 
-fn save(options: Options, input: [u8], output: Str) {
-  if would_overwrite_input(options, input) { fail Failure.out_is_input }
+fn save(options: Options, output: Str) {
+  if would_overwrite_readings(options) { fail Failure.out_is_readings }
   io.save_or_print(options.out?.path(), add => add(output))
 }
 
@@ -58,7 +70,7 @@ fn main() -> u8 {
     return match failure {
       :bad_readings(message) => report_error(1, message)
       :read_failed(message) => report_error(2, message)
-      :out_is_input => report_error(2, "--out would overwrite the readings")
+      :out_is_readings => report_error(2, "--out would overwrite the readings")
       :write_failed(message) => report_error(3, message)
     }
   }

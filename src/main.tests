@@ -1,5 +1,8 @@
 // These tests run the real main on a simulated machine.
-import server/scenarios { CommandResult, read_file, read_file_bytes, run_command, write_file }
+import file_details
+import server/scenarios {
+  CommandResult, main_host, read_file, read_file_bytes, run_command, write_file,
+}
 import ./samples { row_like, valley }
 
 fn with_tool(scene: fn()) {
@@ -149,6 +152,26 @@ test "a file that begins in any other way is replaced" (
     write_file("out", concat([opening.of(miss.first, miss.second), ending.bytes]))
     expect run_command("in.csv --distances -o out") == CommandResult {}
     expect read_file("out") == run_command("in.csv --distances").stdout
+  })
+}
+
+// With the smaller counts, the header is split between the first two reads of the file.
+test "readings are found below any number of blank rows" with scenarios {
+  with_tool(() => {
+    write_file("out", "\u{3000},\n".repeat(each(817, 818, 819, 50_000)) + valley)
+    expect run_command("in.csv -o out") == refusal(2, "--out would overwrite the readings")
+  })
+}
+
+test "a file that can't be read may hold readings, so it isn't replaced" with scenarios {
+  with_tool(() => {
+    write_file("out", valley)
+    main_host().edit_disk(disk => {
+      with Fs, Disk, FileInfo, FileControl = edit disk { file_details.chmod("out", 0o200) }
+    })
+
+    expect run_command("in.csv -o out") == refusal(3, "\"out\": access is denied")
+    expect read_file("out") == valley
   })
 }
 

@@ -35,21 +35,33 @@ named() { "$PROGRAM" in.csv "$@"; }
 redirected() { "$PROGRAM" "$@" < in.csv; }
 piped() { cat in.csv | "$PROGRAM" "$@"; }
 named_pipe() { cat in.csv | "$PROGRAM" /dev/stdin "$@"; }
+filtered() { sed s/Bay/Cove/ in.csv | "$PROGRAM" "$@"; }
 
-for route in named redirected piped named_pipe; do
+for route in named redirected piped named_pipe filtered; do
   for name in in.csv ./in.csv soft.csv hard.csv; do
     expect_exit 2 "$route" -o "$name"
     expect_text err 'would overwrite the readings'
     cmp "$name" original.csv
   done
 
-  # Any other file is replaced, even one of the same size, and a stream is written to.
+  # So is any other file of readings.
   tr 3 4 < original.csv > other
+  expect_exit 2 "$route" -o other
+  tr 3 4 < original.csv | cmp - other
+
+  # Any other file is replaced, even one of the same size, and a stream is written to.
+  tr w v < original.csv > other
   expect_exit 0 "$route" -o other
   expect_text other '<svg'
   expect_exit 0 "$route" -o /dev/stdout
   cmp out other
 done
+
+mkfifo fifo
+timeout 20 cat fifo > received &
+expect_exit 0 timeout 20 "$PROGRAM" in.csv -o fifo
+wait
+expect_text received '<svg'
 
 expect_exit 0 "$PROGRAM" --help
 expect_text out usage
