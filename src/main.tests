@@ -38,6 +38,48 @@ test "the table has a row for each fragment and workshop" with scenarios {
   })
 }
 
+fn bay_and(workshop: Str) -> Text {
+  """
+    sample,workshop,Al,Fe,Cs,Ni
+    B1,Bay,8.1,4.4,3.9,80
+    B2,Bay,8.4,4.3,4.2,92
+    B3,Bay,7.9,4.6,3.6,85
+    B4,Bay,8.6,4.7,4.4,78
+    R1,{workshop},8.3,6.1,2.6,140
+    R2,{workshop},8.9,5.7,2.7,131
+    R3,{workshop},8.0,6.2,2.4,124
+    R4,{workshop},8.6,5.9,3.0,118
+
+    """
+}
+
+test "each way of marking an unknown origin gives the same findings" with scenarios {
+  (workshop, jug, lamp, tile) = each(
+    ("Ridge", "", "?", "unknown"),
+    ("Nan kilns", "NULL", "NaN", "(none)"),
+    ("Ridge", "Bay?", "?Bay", "Bay (?) or Ridge"),
+  )
+  input = bay_and(workshop) + """
+    jug,{jug},8.3,4.5,4.0,84
+    lamp,{lamp},8.5,6.0,2.7,128
+    tile,{tile},9.5,3.1,8.8,40
+    """
+  with_tool(() => {
+    expect run_command("--distances", input: input) == CommandResult {
+      stdout: """
+        fragment,workshop,distance,limit,match,substituted
+        jug,Bay,0.15,4.58,likely,
+        jug,{workshop},7.14,4.58,no,
+        lamp,{workshop},0.10,4.58,likely,
+        lamp,Bay,8.51,4.58,no,
+        tile,Bay,15.42,4.58,no,
+        tile,{workshop},20.17,4.58,no,
+
+        """,
+    }
+  })
+}
+
 test "the readings are never overwritten, and lost output is reported" with scenarios {
   with_tool(() => {
     expect run_command("in.csv -o ./in.csv") == refusal(2, "--out would overwrite the readings")

@@ -69,6 +69,13 @@ test "fragments that are marked ?? are fragments, and leave the axes alone" {
   expect study_of(valley.replace(",,", ",??,")).atlas == study_of(valley).atlas
 }
 
+test "fragments that are marked NULL, or with a guess, get the same answer as with blank cells" {
+  cell = each("NULL", "NaN", "none", "Harbour?")
+  study = study_of(valley.replace(",,", ",{cell},").replace("F7 tile,{cell},", "F7 tile,,"))
+  expect study.findings.size == 8
+  expect study == study_of(valley)
+}
+
 test "a no-break space in some of a workshop's rows doesn't split it in two" {
   study = study_of(valley.replace("Red Quarry,8", "Red\u{a0}Quarry,8"))
   expect study.findings[2].workshops(:likely).size == 1
