@@ -36,15 +36,20 @@ pub fn Sample.log_ratios(self) -> Vector {
 
 pub fn Survey.parse(text: Str) -> Survey { Survey.of(Sheet.parse(text)) }
 
-// This repeats the list in NOTES.md, so that a slip in `unknown_origins` breaks a claim.
+// This repeats the list in README.md, so that a slip in `unknown_origins` breaks a claim.
 spec fn is_fragment(row: Row) -> Bool {
   origin = bare_origin(row)
-  origin == ""
+  row.origin.contains("?")
+    or row.origin.contains("？")
+    or origin == ""
     or origin == "unknown"
     or origin == "unassigned"
     or origin == "na"
     or origin == "n/a"
     or origin == "n.a"
+    or origin == "none"
+    or origin == "null"
+    or origin == "nan"
 }
 
 fn Survey.of(sheet: Sheet) -> Survey {

@@ -51,18 +51,26 @@ test "a cell that names no workshop is a fragment's, however it's punctuated" (
   before: List<Filler>,
   after: List<Filler>,
 ) {
-  word = each("", "unknown", "UNKNOWN", "Unassigned", "NA", "N/A", "n.a")
+  word =
+    each("", "unknown", "UNKNOWN", "Unassigned", "NA", "N/A", "n.a", "None", "NULL", "NaN", "Nan")
   survey = survey_with_origin(before, word, after)
   expect survey.groups.is_empty() and survey.fragments.size == 1
 }
 
-test "a cell that names a workshop is a sherd's, however it's punctuated" (
+test "a cell that names a workshop is a sherd's, unless its punctuation has a question mark" (
   before: List<Filler>,
   after: List<Filler>,
 ) {
-  word = each("Bay", "7", "0", "N-A", "Nan", "Unknown kiln 2", "窑", "△")
+  word = each("Bay", "7", "0", "N-A", "Nan kilns", "Nonesuch", "Unknown kiln 2", "窑", "△", "¿Bay")
   survey = survey_with_origin(before, word, after)
-  expect survey.groups.size == 1 and survey.fragments.is_empty()
+  is_doubtful = (before + after).any(filler => filler is :question | :wide)
+  expect (survey.groups.size, survey.fragments.size) == if is_doubtful { (0, 1) } else { (1, 0) }
+}
+
+test "a cell with a question mark anywhere is read as a blank one is" (before: Text, after: Text) {
+  known = header + "a,Bay,3,2,1\n"
+  cell = "{before}{each("?", "？", "Bay?", "B？ay")}{after}".replace("\"", "\"\"")
+  expect Survey.parse(known + "f,\"{cell}\",1,2,3") == Survey.parse(known + "f,,1,2,3")
 }
 
 test "a workshop's name ignores case and the spaces around it" {
