@@ -15,11 +15,13 @@ None.
 5. A reading below the detection limit is never passed off as a measured one.
 6. Reordering the rows of my file never changes the picture.
 7. Saving a picture or a table never destroys a file of readings.
+8. A sample whose origin I've marked as unknown or doubtful never moves the axes, and is never part of
+   a workshop.
 
 ## Other rules
 
-- A workshop cell marks a fragment if it's blank, is only punctuation, or is `unknown`, `unassigned`,
-  `NA`, `N/A` or `N.A.`, in any case and with any punctuation around it.
+- Punctuation around a marker of unknown origin is what Unicode calls punctuation, and the minus sign.
+  Other symbols may be potters' marks, so `△` and `<NA>` make workshops.
 - Workshop names are one workshop if they differ only in case, in invisible characters, or in the
   kind and number of spaces between words. Two samples or two elements can't have exactly the same
   name.

@@ -27,8 +27,14 @@ own unit. The readings in examples/valley.csv are made up.
     HB-03,Harbour,7.9,4.6,11.0,3.6
     lamp,,8.9,6.4,3.3,<2.3
 
-Leave the workshop blank for a fragment, or write `?`, `unknown` or `N/A`. Most other words, even
-`none` or `Harbour?`, make a workshop of that name.
+A sample is a fragment if its workshop cell:
+- is blank, or is only punctuation, such as `-`;
+- is one of the markers `unknown`, `unassigned`, `none`, `null`, `nan`, `NA`, `N/A` or `N.A.`, in any
+  case and with any punctuation around it, such as `#N/A` or `(none)`;
+- or has a question mark (`?` or `？`) anywhere in it. The guess in `Harbour?` plays no part.
+
+Anything else makes a workshop of that name. A real workshop that's named like a marker needs a fuller
+name, such as `Nan kilns`.
 
 Write `<2.3` for a reading below a detection limit of 2.3, and 0.65 times the limit is used in its
 place. **A high detection limit can turn away a true match.** The example's jug handle matches Harbour

@@ -7,7 +7,9 @@ import ./reading { Reading }
 import ./sheet { Row, Sheet }
 
 // What people write in the workshop column of a loose fragment, as `bare_origin` gives it.
-const unknown_origins: List<Text> = ["", "unknown", "unassigned", "na", "n/a", "n.a"]
+const unknown_origins: List<Text> = [
+  "", "unknown", "unassigned", "na", "n/a", "n.a", "none", "null", "nan",
+]
 
 // `readings` follows the order of the survey's elements.
 pub data Sample { name: Text, readings: List<Reading> }
@@ -121,8 +123,10 @@ fn by_name(take rows: List<Row>) -> List<Row> {
 fn is_unknown(row: Row) -> Bool {
   claim result == is_fragment(row)
 
-  unknown_origins.has(bare_origin(row))
+  is_doubtful(row) or unknown_origins.has(bare_origin(row))
 }
+
+fn is_doubtful(row: Row) -> Bool { row.origin.contains("?") or row.origin.contains("？") }
 
 // The workshop's key without the punctuation around it, so "??" is "" and "#N/A" is "n/a".
 fn bare_origin(row: Row) -> Text { unicode.trim_where(row.origin_key, c => is_filler(c)) }
