@@ -65,8 +65,11 @@ files. No rule depends on a check at run time, apart from the refusal of bad inp
   substituted just if it begins with `<`. No sample's line is dropped, and no good row is refused.
 - Proved: a row of unknown origin is a fragment, and is in no workshop. Every other row is in just
   one workshop, with the rows that name the same one.
-- Only tested: splitting the CSV into trimmed cells, which headers are accepted, which spellings
-  count as one workshop or as an unknown origin, and the value that's substituted.
+- Proved: a row whose workshop cell is empty or has a question mark is of unknown origin. No sherd
+  comes from such a line of the file. This relies on Stet's libraries to split lines into cells and to
+  trim the spaces around them.
+- Only tested: which headers are accepted, which spellings count as one workshop, as a marker or as
+  only punctuation, and the value that's substituted.
 
 **Fragments never move the axes, and the order of rows doesn't matter**
 - Proved: files with the same known rows give the same workshops, and the axes, outlines, limits and

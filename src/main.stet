@@ -47,6 +47,15 @@ fn holds_readings(path: Path) -> Bool {
 }
 
 fn run(options: Options) {
+  // What's studied is the survey of just the bytes that came in.
+  claim before Survey.parse(text) {
+    any read_input(_) returned input { text.bytes == input }
+  }
+
+  claim before Study.of(survey) {
+    any Survey.parse(_) returned parsed { identical(survey, parsed) }
+  }
+
   input = read_input(options.file) catch error { fail Failure.read_failed("{error}") }
   text = input.utf8() else fail Failure.bad_readings("the readings aren't UTF-8 text")
   survey = Survey.parse(text) catch error { fail Failure.bad_readings("{error}") }

@@ -14,7 +14,12 @@ BadLine is Shown {
 }
 
 // `origin` is the row's workshop cell, and `origin_key` is the same for cells that read the same.
-pub data Row { sample: Sample, origin: Text, origin_key: Text }
+pub type Row {
+  pub readonly sample: Sample,
+  pub readonly origin: Text,
+  pub readonly origin_key: Text,
+}
+  claim if @origin == "" { @origin_key == "" }
 
 // The file so far. `elements` is sorted by name, and `rows` is in the file's order.
 pub type Sheet {
@@ -35,7 +40,27 @@ pub type Sheet {
   }
   claim @rows.all_distinct(row => row.sample.name)
 
+// The file's lines, as the CSV library's own specification splits them.
+spec fn records_in(text: Str) -> List<List<List<u8>>> {
+  csv.table_of(csv.without_bom(text, true), ',')
+}
+
+spec fn trims_to(bytes: [u8], cell: Str) -> Bool {
+  any written: Text { written.bytes == bytes and unicode.trim(written) == cell }
+}
+
+// A line of the file begins with these two cells, but for the spaces around them.
+pub spec fn has_line(text: Str, name: Str, origin: Str) -> Bool {
+  any record in records_in(text) {
+    record.size >= 2 and trims_to(record[0], name) and trims_to(record[1], origin)
+  }
+}
+
 pub fn Sheet.parse(text: Str) -> Sheet {
+  claim if succeeds {
+    every row in result.rows { has_line(text, row.sample.name, row.origin) }
+  }
+
   read_sheet(text) catch csv.ParseError(error) {
     fail BadLine { line: error.line, problem: "{error.kind.message()}" }
   }
@@ -58,10 +83,18 @@ fn read_sheet(text: Str) -> Sheet {
     }
   }
 
+  claim if succeeds {
+    every row in result.rows { has_line(text, row.sample.name, row.origin) }
+  }
+
   var reader = csv.reader(text, ',')
   header = read_header(edit reader)
   var sheet = Sheet.new(header, reader.line)
   while reader.next() {
+    invariant reader.separator_byte() == ',' and not reader.is_exact()
+    invariant every record in csv.table_of(reader.remaining(), ',') { records_in(text).has(record) }
+    invariant every row in sheet.rows { has_line(text, row.sample.name, row.origin) }
+
     cells = trimmed(reader.row)
     if not is_blank(cells) { sheet.add(cells, reader.line) }
   }
@@ -112,12 +145,20 @@ pub fn opening_size(start: [u8]) -> Int? {
   none
 }
 
-fn trimmed(cells: [Text]) -> List<Text> { cells.map(cell => copy unicode.trim(cell)) }
+fn trimmed(cells: [Text]) -> List<Text> {
+  claim result.size == cells.size
+  claim every index, cell in cells { result[index] == unicode.trim(cell) }
+
+  cells.map(cell => copy unicode.trim(cell))
+}
 
 fn is_blank(cells: [Text]) -> Bool { cells.all(cell => cell.is_empty()) }
 
 // Leaves out case, invisible characters, and the kind and number of spaces between words.
 fn key_of(name: Str) -> Text {
+  claim if name == "" { result == "" }
+
+  if name.is_empty() { return "" }  // The calls below make no claim about an empty text.
   var visible = ""
   for c in name.chars {
     if not unicode.is_default_ignorable(c) { visible.push_char(c) }

@@ -36,13 +36,32 @@ pub fn Sample.log_ratios(self) -> Vector {
   logs.map(log => log - mean)
 }
 
-pub fn Survey.parse(text: Str) -> Survey { Survey.of(Sheet.parse(text)) }
+pub fn Survey.parse(text: Str) -> Survey {
+  claim if succeeds { identical(result, Survey.of(Sheet.parse(text))) }
+
+  // No sherd comes from a line of the file whose workshop cell is empty or has a question mark.
+  claim if succeeds {
+    every group in result.groups {
+      every sherd in group.sherds {
+        any origin: Text {
+          sheet.has_line(text, sherd.name, origin) and not is_empty_or_queried(origin)
+        }
+      }
+    }
+  }
+
+  Survey.of(Sheet.parse(text))
+}
+
+// This looks at the cell itself, so that a slip in `bare_origin` or in a row's key breaks a claim.
+spec fn is_empty_or_queried(cell: Str) -> Bool {
+  cell == "" or cell.contains("?") or cell.contains("？")
+}
 
 // This repeats the list in README.md, so that a slip in `unknown_origins` breaks a claim.
 spec fn is_fragment(row: Row) -> Bool {
   origin = bare_origin(row)
-  row.origin.contains("?")
-    or row.origin.contains("？")
+  is_empty_or_queried(row.origin)
     or origin == ""
     or origin == "unknown"
     or origin == "unassigned"
