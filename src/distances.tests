@@ -1,0 +1,35 @@
+import ./samples { study_of, valley }
+
+test "the distances from Red Quarry are shown to rest on its substituted Cs" {
+  rows = csv.rows(render(study_of(valley)), ',')
+  expect rows[0].last() == "workshop_substituted"
+  for row in rows[1..] {
+    expect row[6] == if row[1] == "Red Quarry" { "Cs" } else { "" }
+  }
+}
+
+test "substituted elements are named once each, and apart, even with too few sherds" {
+  study = study_of("""
+    sample,workshop,Al %,Fe %,Ni ppm,Cs ppm
+    B1,Bay,8.1,4.4,80,3.9
+    B2,Bay,8.4,4.3,92,4.2
+    B3,Bay,7.9,4.6,85,3.6
+    R1,Ridge,8.3,6.1,140,<2.3
+    R2,Ridge,8.9,5.7,131,<2.3
+    R3,Ridge,8.0,6.2,124,2.4
+    S1,Shore,9.0,3.0,<30,5.1
+    S2,Shore,9.2,3.2,33,<2.3
+    jug,,8.3,4.5,84,4.0
+    tile,,9.5,3.1,<30,<2.3
+    """)
+  expect render(study) == """
+    fragment,workshop,distance,limit,match,substituted,workshop_substituted
+    jug,Bay,0.67,4.73,likely,,
+    jug,Ridge,5.20,4.73,no,,Cs ppm
+    jug,Shore,,,too few sherds,,Cs ppm|Ni ppm
+    tile,Ridge,11.82,4.73,no,Cs ppm|Ni ppm,Cs ppm
+    tile,Bay,26.93,4.73,no,Cs ppm|Ni ppm,
+    tile,Shore,,,too few sherds,Cs ppm|Ni ppm,Cs ppm|Ni ppm
+
+    """
+}
