@@ -33,3 +33,42 @@ test "substituted elements are named once each, and apart, even with too few she
 
     """
 }
+
+// These are in the order of their names. The file's columns are in the opposite one.
+const elements: List<Text> = ["Al %", "Cs ppm", "Ni, total", "Zr"]
+
+table Origin | cell: Str {
+  bay        | "Bay"
+  cove       | "Cove"
+  ridge      | "Ridge"
+  fragment   | ""
+}
+
+data Drawn { origin: Origin, is_below: [Bool; 4] }
+
+fn names_below(samples: [Drawn]) -> Text {
+  names = List.filled_by(4, index => index).filter(index => samples.any(one => one.is_below[index]))
+  names.map(index => elements[index]).join("|")
+}
+
+test "each row names just the elements that are substituted in its fragment and its workshop" (
+  samples: List<Drawn>,
+) {
+  // Bay's first three sherds are enough to give the plot its axes.
+  var text =
+    "sample,workshop,Zr,\"Ni, total\",Cs ppm,Al %\na,Bay,3,1,1,1\nb,Bay,1,3,1,1\nc,Bay,1,1,3,1"
+  for index, sample in samples {
+    cells = sample.is_below.reversed().map(is_below => if is_below { "<2" } else { "2" })
+    text.add("\n{index},{sample.origin.cell},{cells.join(",")}")
+  }
+
+  study = study_of(text)
+  rows = csv.rows(render(study), ',')
+  expect rows.size
+    == 1 + samples.count(sample => sample.origin is :fragment) * study.atlas.workshops.size
+  for row in rows[1..] {
+    fragment = samples[row[0].to_int() else panic("a fragment's name is its position")]
+    sherds = samples.filter(sample => sample.origin.cell == row[1])
+    expect row[5..] == [names_below([fragment]), names_below(sherds)]
+  }
+}
