@@ -17,6 +17,8 @@ None.
 7. Saving a picture or a table never destroys a file of readings.
 8. A sample whose origin I've marked as unknown or doubtful never moves the axes, and is never part of
    a workshop.
+9. Each row of the table names every element for which its fragment, or a sherd of its workshop, has a
+   substituted reading.
 
 ## Other rules
 
@@ -49,4 +51,5 @@ None.
 - Long names and findings are wrapped, and never cut short. A label that doesn't fit gives just its
   name, or else is left out and counted under the plot. The list has every fragment. Colors repeat
   after eight workshops.
+- A `|` in an element's own name is written as it is in the table, where it looks like two names.
 - An `--out` file that can't be read may hold readings, so it's left alone, and the exit code is 3.

@@ -55,6 +55,12 @@ well as large ones.
 - A **hollow** symbol has a substituted reading. Point at any sample to see its name and which one.
 - A list under the plot gives each fragment's finding, and shows its distance from every workshop.
 
+## The table
+
+`--distances` gives a row for each fragment and workshop. Its last two columns name the elements whose
+readings were substituted: `substituted` in the fragment, and `workshop_substituted` in any sherd of
+the workshop, even one with too few to measure. Names are in order, and are joined with `|`.
+
 ## What's proved, and what's tested
 
 The proofs cover runs that finish. That the program doesn't crash is only tested, on odd and damaged
@@ -101,12 +107,15 @@ files. No rule depends on a check at run time, apart from the refusal of bad inp
 
 **What's shown**
 - Proved: the table has a row for each comparison, nearest first, with its own workshop, distance,
-  limit and verdict, and it names each of the fragment's substituted elements. The list under the
-  plot words a comparison with its own distance and limit, and calls the first one the nearest.
+  limit and verdict. The list under the plot words a comparison with its own distance and limit, and
+  calls the first one the nearest.
+- Proved: each row of the table names just the elements that are substituted in its fragment, and
+  just those that are substituted in a sherd of its workshop.
 - Proved: a fragment's symbol is given a ring just if it's a lookalike, and a sample's symbol is
   asked to be hollow just if it has a substituted reading.
-- Only tested: the SVG and CSV text that those become, that every sample is drawn, the labels and
-  the key, that long findings are printed whole, and that a pinned fragment is never inside an outline.
+- Only tested: the SVG and CSV text that those become, that a workshop's substituted elements come
+  once each, the order of such names, that every sample is drawn, the labels and the key, that long
+  findings are printed whole, and that a pinned fragment is never inside an outline.
 
 **Saving**
 - Proved: nothing is saved unless the check for readings at `-o` has just passed, and no file is

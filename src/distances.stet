@@ -3,7 +3,9 @@ import csv
 import ./finding { Finding, Verdict }
 import ./study { Study }
 
-const header: List<Text> = ["fragment", "workshop", "distance", "limit", "match", "substituted"]
+const header: List<Text> = [
+  "fragment", "workshop", "distance", "limit", "match", "substituted", "workshop_substituted",
+]
 
 table word_for(verdict: Verdict) -> Str {
   :likely    => "likely"
@@ -11,24 +13,31 @@ table word_for(verdict: Verdict) -> Str {
   :apart     => "no"
 }
 
+// The last cell of each workshop's rows. It's the same for every fragment, so it's worked out once.
+fn workshop_cells(study: Study) -> List<Text> {
+  study.atlas.workshops.map(workshop => study.substituted_in_sherds(workshop).join("|"))
+}
+
 pub fn render(study: Study) -> Text {
   // Just these rows are written, in this order.
-  spec table = [header] + study.findings.flat_map(finding => rows_for(study, finding))
+  spec table =
+    [header] + study.findings.flat_map(finding => rows_for(study, finding, workshop_cells(study)))
   claim before csv.Writer.write_row(_, cells) {
     table.get(csv.Writer.write_row.calls.size) == cells
   }
 
   claim csv.Writer.write_row.calls.size == table.size
 
+  last_cells = workshop_cells(study)
   var writer = csv.Writer.for_people(',', line_ending: :lf)
   writer.write_row(header)
   for index, finding in study.findings {
     invariant csv.Writer.write_row.calls.size
-      == 1 + study.findings[..index].flat_map(done => rows_for(study, done)).size
+      == 1 + study.findings[..index].flat_map(done => rows_for(study, done, last_cells)).size
 
-    spec start = 1 + study.findings[..index].flat_map(done => rows_for(study, done)).size
-    rows = rows_for(study, finding)
-    prove every at, row in rows { table.get(start + at) == row }
+    spec start =
+      1 + study.findings[..index].flat_map(done => rows_for(study, done, last_cells)).size
+    rows = rows_for(study, finding, last_cells)
     for at, row in rows {
       invariant csv.Writer.write_row.calls.size == start + at
 
@@ -39,14 +48,23 @@ pub fn render(study: Study) -> Text {
   writer.take_text()
 }
 
-fn rows_for(study: Study, finding: Finding) -> List<List<Text>> {
+fn rows_for(study: Study, finding: Finding, last_cells: [Text]) -> List<List<Text>> {
+  proved require last_cells == workshop_cells(study)
+
   spec workshops = study.atlas.workshops
   claim result.size
     == finding.comparisons.size + workshops.count(workshop => workshop.territory is none)
   claim every row in result {
     row.size == header.size
       and row[0] == finding.sample.name
-      and row[5] == study.substituted_elements(finding.sample).join(" ")
+      and row[5] == study.substituted_elements(finding.sample).join("|")
+  }
+
+  // Each row ends with the substituted elements of the workshop that it names.
+  claim every row in result {
+    any workshop in workshops {
+      row[1] == workshop.name and row[6] == study.substituted_in_sherds(workshop).join("|")
+    }
   }
 
   // The comparisons come first, in their own order.
@@ -61,7 +79,7 @@ fn rows_for(study: Study, finding: Finding) -> List<List<Text>> {
   claim every row in result[finding.comparisons.size..] { row[4] == "too few sherds" }
 
   fragment = finding.sample.name
-  substituted = study.substituted_elements(finding.sample).join(" ")
+  substituted = study.substituted_elements(finding.sample).join("|")
   var rows = List<List<Text>>()
   for comparison in finding.comparisons {
     rows.push([
@@ -71,12 +89,13 @@ fn rows_for(study: Study, finding: Finding) -> List<List<Text>> {
       comparison.limit.to_fixed(2),
       word_for(comparison.verdict),
       substituted,
+      last_cells[comparison.workshop],
     ])
   }
 
-  for workshop in study.atlas.workshops {
+  for index, workshop in study.atlas.workshops {
     if workshop.territory is none {
-      rows.push([fragment, workshop.name, "", "", "too few sherds", substituted])
+      rows.push([fragment, workshop.name, "", "", "too few sherds", substituted, last_cells[index]])
     }
   }
 

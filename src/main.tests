@@ -31,10 +31,10 @@ test "the table has a row for each fragment and workshop" with scenarios {
       .lines()
       .map(line => copy line)
     expect lines.size == 1 + 8 * 5
-    expect lines[0] == "fragment,workshop,distance,limit,match,substituted"
-    expect lines[5] == "F1 jug handle,Annex,,,too few sherds,"
-    expect lines[11].starts_with("F3 lamp,Red Quarry,") and lines[11].ends_with(",likely,Cs")
-    expect lines[21].starts_with("F5 amphora toe,Harbour,") and lines[21].ends_with(",lookalike,")
+    expect lines[0] == "fragment,workshop,distance,limit,match,substituted,workshop_substituted"
+    expect lines[5] == "F1 jug handle,Annex,,,too few sherds,,"
+    expect lines[11].starts_with("F3 lamp,Red Quarry,") and lines[11].ends_with(",likely,Cs,Cs")
+    expect lines[21].starts_with("F5 amphora toe,Harbour,") and lines[21].ends_with(",lookalike,,")
   })
 }
 
@@ -67,13 +67,13 @@ test "each way of marking an unknown origin gives the same findings" with scenar
   with_tool(() => {
     expect run_command("--distances", input: input) == CommandResult {
       stdout: """
-        fragment,workshop,distance,limit,match,substituted
-        jug,Bay,0.15,4.58,likely,
-        jug,{workshop},7.14,4.58,no,
-        lamp,{workshop},0.10,4.58,likely,
-        lamp,Bay,8.51,4.58,no,
-        tile,Bay,15.42,4.58,no,
-        tile,{workshop},20.17,4.58,no,
+        fragment,workshop,distance,limit,match,substituted,workshop_substituted
+        jug,Bay,0.15,4.58,likely,,
+        jug,{workshop},7.14,4.58,no,,
+        lamp,{workshop},0.10,4.58,likely,,
+        lamp,Bay,8.51,4.58,no,,
+        tile,Bay,15.42,4.58,no,,
+        tile,{workshop},20.17,4.58,no,,
 
         """,
     }

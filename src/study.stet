@@ -1,5 +1,5 @@
 // The whole analysis of a survey, which the picture and the table of distances both show.
-import ./atlas { Atlas }
+import ./atlas { Atlas, Workshop }
 import ./finding { Finding }
 import ./survey { Sample, Survey }
 
@@ -30,6 +30,26 @@ pub fn Study.substituted_elements(self, sample: Sample) -> List<Text> {
   var names = List<Text>()
   for index, reading in sample.readings {
     if reading.is_substituted() { names.push(@elements[index]) }
+  }
+
+  names
+}
+
+// The elements that are substituted in any of a workshop's sherds.
+pub fn Study.substituted_in_sherds(self, workshop: Workshop) -> List<Text> {
+  claim every name: Text {
+    result.has(name) == any index, element in @elements {
+      element == name and any sherd in workshop.sherds {
+        sherd.sample.readings.get(index) is some(:below_limit(_))
+      }
+    }
+  }
+
+  var names = List<Text>()
+  for index, element in @elements {
+    if workshop.sherds.any(sherd => sherd.sample.readings[index].is_substituted()) {
+      names.push(element)
+    }
   }
 
   names

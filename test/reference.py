@@ -127,6 +127,10 @@ def run(samples, *options):
     return subprocess.check_output([os.environ["PROGRAM"], *options], input=text, encoding="utf-8")
 
 
+def substituted_in(rows):
+    return "|".join(e for e, column in zip(ELEMENTS, zip(*rows)) if any("<" in cell for cell in column))
+
+
 def check_distances(samples, rows):
     """The table has a row for each fragment and workshop, nearest first, with the right figures."""
     workshops = sherds_by_workshop(samples)
@@ -141,7 +145,8 @@ def check_distances(samples, rows):
         assert abs(float(row["distance"]) - distance) < 0.0051, (row, distance)
         assert abs(float(row["limit"]) - limit) < 0.0051, (row, limit)
         assert (row["match"] == "likely") == (distance <= limit), row
-        assert row["substituted"].split() == [e for e, c in zip(ELEMENTS, samples[fragment][1]) if "<" in c]
+        assert row["substituted"] == substituted_in([samples[fragment][1]]), row
+        assert row["workshop_substituted"] == substituted_in(c for w, c in samples.values() if w == workshop), row
 
 
 def corners(polygon):
