@@ -91,6 +91,15 @@ fn Survey.of(sheet: Sheet) -> Survey {
       and sherd_rows.any(row => row.origin_key == group.key and row.origin == group.name)
   }
 
+  // No sherd comes from a row whose workshop cell is empty or has a question mark.
+  claim every group in result.groups {
+    every sherd in group.sherds {
+      any row in sheet.rows {
+        row.sample.name == sherd.name and not is_empty_or_queried(row.origin)
+      }
+    }
+  }
+
   // No fragment turns up among the sherds.
   claim every fragment in result.fragments {
     every group in result.groups {
