@@ -59,12 +59,13 @@ well as large ones.
 
 `--distances` gives a row for each fragment and workshop. Its last two columns name the elements whose
 readings were substituted: `substituted` in the fragment, and `workshop_substituted` in any sherd of
-the workshop, even one with too few to measure. Names are in order, and are joined with `|`.
+the workshop, even one with too few to measure. Names are sorted, and are joined with `|`.
 
 ## What's proved, and what's tested
 
 The proofs cover runs that finish. That the program doesn't crash is only tested, on odd and damaged
-files. No rule depends on a check at run time, apart from the refusal of bad input.
+files. No rule depends on a check at run time, apart from the refusals of bad input and of an `-o`
+that holds readings.
 
 **Reading the file**
 - Proved: each cell becomes the reading of the element that heads its column, and is flagged as
@@ -74,8 +75,8 @@ files. No rule depends on a check at run time, apart from the refusal of bad inp
 - Proved: a row whose workshop cell is empty or has a question mark is of unknown origin. No sherd
   comes from such a line of the file. This relies on Stet's libraries to split lines into cells and to
   trim the spaces around them.
-- Only tested: which headers are accepted, which spellings count as one workshop, as a marker or as
-  only punctuation, and the value that's substituted.
+- Only tested: splitting the rest of the CSV into cells, which headers are accepted, which spellings
+  count as one workshop, as a marker or as only punctuation, and the value that's substituted.
 
 **Fragments never move the axes, and the order of rows doesn't matter**
 - Proved: files with the same known rows give the same workshops, and the axes, outlines, limits and

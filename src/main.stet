@@ -8,8 +8,15 @@ import ./sheet
 import ./study { Study }
 import ./survey { Survey }
 
-// Nothing is saved unless --out has just been checked, and no file is changed in any other way.
-claim before io.save_or_print(_, _) { last would_overwrite_readings(_) returned false }
+// Nothing is saved to a path unless it has just been checked, and no file is changed in any other
+// way.
+claim before io.save_or_print(path, _) {
+  last would_overwrite_readings(_) returned false
+    and any would_overwrite_readings(options) returned false {
+      identical(path, options.out?.path())
+    }
+}
+
 claim never uses files except [files.read, io.save_or_print]
 
 // Plots pottery by its chemistry, and matches loose fragments to known workshops.
