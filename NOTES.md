@@ -2,7 +2,11 @@
 
 ## Open questions about the spec
 
-None.
+- Should every stray have a label even if labels would then overlap? For now strays are labeled before
+  any fragment, but one that finds no room is left out and counted, like any other label. It's still
+  marked and listed.
+- Should `--strays` refuse a file whose sherds can't give two axes, as the picture and `--distances`
+  do? For now it doesn't, since it uses no axes, and other workshops mustn't affect what it finds.
 
 ## Rules that must always hold
 
@@ -17,8 +21,14 @@ None.
 7. Saving a picture or a table never destroys a file of readings.
 8. A sample whose origin I've marked as unknown or doubtful never moves the axes, and is never part of
    a workshop.
-9. Each row of the table names every element for which its fragment, or a sherd of its workshop, has a
-   substituted reading.
+9. Each row of `--distances` names every element for which its fragment, or a sherd of its workshop,
+   has a substituted reading. So does each row of `--strays`, for its sherd and its workshop's kept
+   sherds.
+10. With `--set-aside`, the axes, arrows, outlines, distances and findings are exactly those that I get
+    without it when the strays' workshop cells are blank.
+11. Which sherds are strays depends only on their own workshop's sherds, and never on fragments, other
+    workshops or the order of rows.
+12. No sherd is set aside unless I ask, and no stray counts without my being told.
 
 ## Other rules
 
@@ -30,7 +40,14 @@ None.
 - A blank, zero, negative or `n.d.` reading is refused, with its line, since it gives no limit to
   substitute. Rows that are wholly blank are skipped.
 - A reading below a high detection limit is substituted like any other, and counts in the distance.
-- Known sherds are trusted as they're labeled. A stray one is neither flagged nor set aside.
+- Strays are looked for once, in the file as given. So `--set-aside` doesn't check again among the
+  sherds that are left, and a workshop that it cuts to three isn't called too small to check.
+- Sherds whose distances from their workshop's medians differ only by rounding are tied, and go by name.
+- A stray's likely workshops go by the usual 95% limit, and include workshops of three sherds.
+- The warning that strays still count comes before the output, so it's given even if that's cut short.
+  There's none with `--strays`, or if the run is refused.
+- A workshop is spelled as its first sherd by name spells it. With `--set-aside` that's its first kept
+  sherd, except in `--strays`.
 - A workshop's limit takes in about 95 in 100 of its pots, so about 1 true member in 20 is left
   unassigned.
 - A workshop with fewer than about three sherds for each element is still measured, with the shortfall
@@ -38,7 +55,8 @@ None.
 - The verdict is reached before rounding, so a distance and its limit can both print as 5.74 and not
   match.
 - The plot's range ignores fragments. One that falls outside it is pinned to the edge.
-- The run is refused if there are fewer than three known sherds, or they vary in only one direction.
+- The picture and `--distances` are refused if there are fewer than three known sherds, or they vary in
+  only one direction. Sherds that are set aside don't count toward that.
 - On each axis, the element that weighs most points right or up. In a tie, the first by name does.
 - If two directions vary equally, the axes are one of the many pairs that fit as well. It's the same
   pair for any order of rows or columns, but renaming samples or elements may turn the picture.
@@ -49,7 +67,8 @@ None.
   as a multiple of each workshop's limit.
 - The arrows share one stretch, which is chosen to fit the plot, so the ticks don't measure them.
 - Long names and findings are wrapped, and never cut short. A label that doesn't fit gives just its
-  name, or else is left out and counted under the plot. The list has every fragment. Colors repeat
-  after eight workshops.
-- A `|` in an element's own name is written as it is in the table, where it looks like two names.
+  name, or else is left out and counted under the plot. The lists have every fragment and stray.
+  Colors repeat after eight workshops.
+- A `|` in an element's own name is written as it is in the tables, where it looks like two names. So
+  is one in a workshop's name, under `likely`.
 - An `--out` file that can't be read may hold readings, so it's left alone, and the exit code is 3.
