@@ -50,3 +50,17 @@ program's own choice and the 95% is approximate, so another program will give ot
 The limit is then mostly generous. In noisy simulated clays, workshops of 3 to 12 sherds accepted up
 to 3 in 100 pots that had ten times too much of one element. With the example's workshops cut to 3
 sherds each, its unrelated tile matched Harbour in 13 of 200 draws, and with 5 sherds, in none.
+
+## Strays
+
+Each workshop of four or more sherds is checked by itself, once, on the file as given. Two strays can
+hide each other, so the check starts from the workshop's middle:
+
+1. Take the median of each log ratio over its n sherds. For an even n, average the middle two.
+2. Keep the n/2 + 1 sherds (rounded down) that are nearest those medians, by straight-line distance in
+   all D log ratios. Ties go by name. A distance within 10⁻⁹ of the last one kept counts as a tie, since
+   rounding could have made the difference.
+3. Measure the rest from the kept sherds, as fragments are measured, but with F at its 99% point. Keep
+   all that are within that limit, at once. Repeat this step until none joins.
+
+Those left are strays, and their distances and limit are those of the last round.

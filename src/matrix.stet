@@ -13,6 +13,14 @@ pub data Eigenpair { value: F64, direction: Vector }
 
 pub fn average(values: [F64]) -> F64 { math.sum(values) / F64(values.size) }
 
+// Of an even number of values, this is the average of the middle two.
+pub fn median(take values: Vector) -> F64 {
+  require values.size > 0
+
+  values.sort_by(value => value)
+  (values[(values.size - 1) / 2] + values[values.size / 2]) / 2.0
+}
+
 pub fn difference(a: [F64], b: [F64]) -> Vector {
   require a.size == b.size
 

@@ -27,3 +27,6 @@ test "a Cholesky factor and a solution, worked by hand" {
   expect lower == [[2.0], [6.0, 1.0], [-8.0, 5.0, 3.0]]
   expect solve_lower(lower, [2.0, 8.0, 11.0]) == [1.0, 2.0, 3.0]
 }
+
+expect median([9.0, 1.0, 2.0]) == 2.0
+expect median([9.0, 1.0, 4.0, 2.0]) == 3.0

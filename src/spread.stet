@@ -21,20 +21,30 @@ const reading_variance = 0.01 * 0.01
 const typical_weight = 2.0
 
 // `limit` is the greatest distance at which a fragment is a likely match.
-pub type Spread { center: Vector, covariance_root: Matrix, pub readonly limit: F64 }
+pub type Spread { sherds: Int, center: Vector, covariance_root: Matrix, pub readonly limit: F64 }
 
 // Takes the centered log ratios of a workshop's sherds. Returns none if there are too few.
 pub fn Spread.fit(points: [Vector]) -> Spread? {
   if points.size < min_sherds { return none }
   center = matrix.centroid(points)
   ratios = center.size - 1
-  freedom = max(points.size - 1, sherds_per_ratio * ratios)
+  freedom = degrees_of_freedom(points.size, ratios)
   covariance = topped_up_covariance(matrix.scatter(points, center), points.size, freedom)
   Spread {
+    sherds: points.size,
     center,
     covariance_root: matrix.cholesky(covariance_over_last(covariance)),
-    limit: prediction_limit(points.size, ratios, freedom),
+    limit: prediction_limit(coverage, points.size, ratios),
   }
+}
+
+// The distance that this share of the workshop's own pots should fall within.
+pub fn Spread.limit_for(self, share: F64) -> F64 {
+  prediction_limit(share, @sherds, @center.size - 1)
+}
+
+fn degrees_of_freedom(sherds: Int, ratios: Int) -> Int {
+  max(sherds - 1, sherds_per_ratio * ratios)
 }
 
 // The Mahalanobis distance: how many of the workshop's standard deviations away the point is.
@@ -75,8 +85,9 @@ fn covariance_over_last(covariance: Matrix) -> Matrix {
 }
 
 // Hotelling's T² limit for one new member of the group.
-fn prediction_limit(sherds: Int, ratios: Int, freedom: Int) -> F64 {
+fn prediction_limit(share: F64, sherds: Int, ratios: Int) -> F64 {
+  freedom = degrees_of_freedom(sherds, ratios)
   spare = freedom - ratios + 1
-  t_squared = f_distribution.quantile(coverage, ratios, spare) * F64(freedom * ratios) / F64(spare)
+  t_squared = f_distribution.quantile(share, ratios, spare) * F64(freedom * ratios) / F64(spare)
   (t_squared * (1.0 + 1.0 / F64(sherds))).sqrt()
 }

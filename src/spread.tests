@@ -56,8 +56,9 @@ test "a distance is counted in the workshop's own standard deviations" {
   expect spread.distance([2.0, -2.0, 0.0]).is_near(F64(8.0 / (8.0 / 7.0 + 1e-4)).sqrt(), 1e-9)
   expect spread.distance([1.0, 1.0, -2.0]).is_near(F64(6.0 / (24.0 / 7.0 + 1e-4)).sqrt(), 1e-9)
 
-  // F(2, 6) is 5.1433 at 95%.
+  // F(2, 6) is 5.1433 at 95%, and 10.9248 at 99%.
   expect spread.limit.is_near(F64(5.1433 * 14.0 / 6.0 * 9.0 / 8.0).sqrt(), 1e-4)
+  expect spread.limit_for(0.99).is_near(F64(10.9248 * 14.0 / 6.0 * 9.0 / 8.0).sqrt(), 1e-4)
 }
 
 test "the order of the elements doesn't change a distance" (seed: u32) {
