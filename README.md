@@ -7,6 +7,7 @@ one only appears to belong.
     stet build -o tmp/clay-biplot
     tmp/clay-biplot examples/valley.csv -o valley.svg    # the picture, for any browser
     tmp/clay-biplot examples/valley.csv --distances      # every distance, as CSV
+    tmp/clay-biplot examples/valley.csv --strays         # sherds that don't fit, as CSV
 
 It reads standard input if there's no file, and prints if there's no `-o`. It exits with 1 for
 readings that it can't use, 2 for a bad option or a file that it can't read, and 3 if it can't write.
@@ -41,9 +42,8 @@ place. **A high detection limit can turn away a true match.** The example's jug 
 with Cs at 4.14, but not with `<20`, which is read as 13.
 
 A workshop needs three sherds to be outlined and measured, and about three for each element to be
-measured well. Every sherd is trusted, so one that's put in the wrong workshop can cause false
-matches. [METHOD.md](METHOD.md) says how distances and limits are worked out, for small workshops as
-well as large ones.
+measured well. [METHOD.md](METHOD.md) says how distances and limits are worked out, for small
+workshops as well as large ones.
 
 ## The picture
 
@@ -60,6 +60,22 @@ well as large ones.
 `--distances` gives a row for each fragment and workshop. Its last two columns name the elements whose
 readings were substituted: `substituted` in the fragment, and `workshop_substituted` in any sherd of
 the workshop, even one with too few to measure. Names are sorted, and are joined with `|`.
+
+## Stray sherds
+
+A mislabeled or mistyped sherd can cause false matches. So each workshop of four or more sherds is
+checked, starting from its middle, and a sherd that stays beyond the 99% limit of the ones that are
+kept is a *stray*. [METHOD.md](METHOD.md#strays) gives the steps. **The check has limits:**
+- It calls a few true sherds in 100 strays.
+- It may miss a stray of similar clay.
+- It needs more than half of a workshop to be right.
+
+`--strays` makes a table instead of the picture, and can't be used with `--distances`. It's sorted by
+sherd name.
+- A row whose status is `stray` has its distance from its workshop's kept sherds, and their 99% limit.
+  `likely` names the workshops whose kept sherds it would match as a fragment, nearest first.
+- Each sherd of a workshop that's too small to check is kept, and has the status `too few sherds`.
+- The last two columns are as in `--distances`, for this sherd and its workshop's kept sherds.
 
 ## What's proved, and what's tested
 

@@ -4,7 +4,9 @@ import io
 import system
 import ./distances
 import ./picture
+import ./screening { Screening }
 import ./sheet
+import ./stray_table
 import ./study { Study }
 import ./survey { Survey }
 
@@ -24,7 +26,8 @@ data Options {
   file: cli.File?,  // a CSV file of readings, or standard input if there's none
   out: cli.File?,   // save to this file instead of printing
   distances: Bool,  // make a CSV table of every distance instead of the SVG picture
-}
+  strays: Bool,     // make a CSV table of the sherds that don't fit their workshops instead
+} where not (distances and strays), "--strays and --distances can't be used together"
 
 Options is cli.Cli { file as "FILE", out as "-o --out OUT" }
 
@@ -66,14 +69,22 @@ fn run(options: Options) {
   input = read_input(options.file) catch error { fail Failure.read_failed("{error}") }
   text = input.utf8() else fail Failure.bad_readings("the readings aren't UTF-8 text")
   survey = Survey.parse(text) catch error { fail Failure.bad_readings("{error}") }
+  if options.strays {
+    return save(options, stray_table.render(Screening.of(survey)))
+  }
+
   study = Study.of(survey) catch error { fail Failure.bad_readings(error.message) }
   output = if options.distances { distances.render(study) } else { picture.render(study) }
-  save(options, output) catch io.Error(error) { fail Failure.write_failed("{error}") }
+  save(options, output)
 }
 
 fn save(options: Options, output: Str) {
-  if would_overwrite_readings(options) { fail Failure.out_is_readings }
-  io.save_or_print(options.out?.path(), add => add(output))
+  {
+    if would_overwrite_readings(options) { fail Failure.out_is_readings }
+    io.save_or_print(options.out?.path(), add => add(output))
+  } catch io.Error(error) {
+    fail Failure.write_failed("{error}")
+  }
 }
 
 fn report_error(exit_code: u8, message: Str) -> u8 {

@@ -3,7 +3,7 @@ import file_details
 import server/scenarios {
   CommandResult, main_host, read_file, read_file_bytes, run_command, write_file,
 }
-import ./samples { row_like, valley }
+import ./samples { one_stray, row_like, valley }
 
 fn with_tool(scene: fn()) {
   scenarios.run(main, autostart: false, files: [("in.csv", valley)], scene)
@@ -225,5 +225,36 @@ test "input that can't be used is refused" with scenarios {
       == refusal(1, "at least 3 samples of known origin are needed to find two axes")
     write_file("latin.csv", [u8(0xe9)])
     expect run_command("latin.csv") == refusal(1, "the readings aren't UTF-8 text")
+  })
+}
+
+const strays_header =
+  "sherd,workshop,distance,limit,status,likely,substituted,workshop_substituted\n"
+
+test "--strays prints or saves its table, but never over readings" with scenarios {
+  with_tool(() => {
+    table = strays_header + "B5,Bay,9.77,6.38,stray,Ridge,,\n"
+    expect run_command("--strays", input: one_stray) == CommandResult { stdout: table }
+    expect run_command("--strays -o out", input: one_stray) == CommandResult {}
+    expect read_file("out") == table
+    expect run_command("in.csv --strays -o out") == CommandResult {}
+    expect read_file("out") == strays_header
+    expect run_command("--strays -o in.csv", input: one_stray)
+      == refusal(2, "--out would overwrite the readings")
+  })
+}
+
+test "--strays with --distances is refused" with scenarios {
+  with_tool(() => {
+    result = run_command("--strays --distances", input: one_stray)
+    expect result.exit_code == 2 and result.stdout == ""
+    expect result.stderr.contains("--strays and --distances can't be used together")
+  })
+}
+
+test "--strays needs no axes" with scenarios {
+  with_tool(() => {
+    expect run_command("--strays", input: "sample,workshop,Al,Ca,Fe\na,Bay,1,2,3")
+      == CommandResult { stdout: strays_header + "a,Bay,,,too few sherds,,,\n" }
   })
 }

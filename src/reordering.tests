@@ -4,12 +4,16 @@ import random
 import ./axes { NoAxes }
 import ./distances
 import ./picture
-import ./samples { study_of, valley }
+import ./samples { study_of, three_strays, valley }
+import ./screening { Screening }
+import ./stray_table
+import ./survey { Survey }
 
-// The picture and the table, or the reason why there's neither.
+// The table of strays, and then the picture and the distances, or the reason why there's neither.
 fn outputs_of(text: Str) -> List<Text> {
-  study = study_of(text) catch NoAxes(reason) { return [reason.message] }
-  [picture.render(study), distances.render(study)]
+  strays = stray_table.render(Screening.of(Survey.parse(text)))
+  study = study_of(text) catch NoAxes(reason) { return [strays, reason.message] }
+  [strays, picture.render(study), distances.render(study)]
 }
 
 // Shuffles the samples' rows and the elements' columns.
@@ -56,9 +60,9 @@ const twins = """
   """
 
 test "reordering the rows and the elements' columns changes nothing" (seed: u32) {
-  text = each(valley, tied_axes, tied_loadings, twins)
+  text = each(valley, tied_axes, tied_loadings, twins, three_strays)
   outputs = outputs_of(text)
-  expect outputs.size == 2 and outputs_of(shuffled(text, seed)) == outputs
+  expect outputs.size == 3 and outputs_of(shuffled(text, seed)) == outputs
 }
 
 test "axes that tie are still at right angles, and keep the distances between sherds" {

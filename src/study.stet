@@ -45,14 +45,7 @@ pub fn Study.substituted_in_sherds(self, workshop: Workshop) -> List<Text> {
     }
   }
 
-  var names = List<Text>()
-  for index, element in @elements {
-    if workshop.sherds.any(sherd => sherd.sample.readings[index].is_substituted()) {
-      names.push(element)
-    }
-  }
-
-  names
+  survey.substituted_in(workshop.sherds.map(sherd => sherd.sample), @elements)
 }
 
 // The elements that are substituted in any sherd or fragment.

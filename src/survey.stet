@@ -28,6 +28,23 @@ pub fn Sample.has_substitutes(self) -> Bool {
   @readings.any(reading => reading.is_substituted())
 }
 
+// The elements that are substituted in any of these samples.
+pub fn substituted_in(samples: [Sample], elements: [Text]) -> List<Text> {
+  claim every name: Text {
+    result.has(name) == any index, element in elements {
+      element == name
+        and any sample in samples { sample.readings.get(index) is some(:below_limit(_)) }
+    }
+  }
+
+  var names = List<Text>()
+  for index, element in elements {
+    if samples.any(sample => sample.readings[index].is_substituted()) { names.push(element) }
+  }
+
+  names
+}
+
 // Centered log ratios: the logarithm of each amount over the geometric mean of them all. Temper
 // that dilutes every element alike leaves these unchanged.
 pub fn Sample.log_ratios(self) -> Vector {
