@@ -70,6 +70,9 @@ kept is a *stray*. [METHOD.md](METHOD.md#strays) gives the steps. **The check ha
 - It may miss a stray of similar clay.
 - It needs more than half of a workshop to be right.
 
+**By default, strays still count.** Making the picture or `--distances` then writes a warning to standard
+error, and exits with 0.
+
 `--strays` makes a table instead of the picture, and can't be used with `--distances`. It's sorted by
 sherd name.
 - A row whose status is `stray` has its distance from its workshop's kept sherds, and their 99% limit.

@@ -70,21 +70,29 @@ fn run(options: Options) {
   text = input.utf8() else fail Failure.bad_readings("the readings aren't UTF-8 text")
   survey = Survey.parse(text) catch error { fail Failure.bad_readings("{error}") }
   if options.strays {
-    return save(options, stray_table.render(Screening.of(survey)))
+    return save(options, stray_table.render(Screening.of(survey)), counted_strays: 0)
   }
 
   study = Study.of(survey) catch error { fail Failure.bad_readings(error.message) }
   output = if options.distances { distances.render(study) } else { picture.render(study) }
-  save(options, output)
+  save(options, output, study.counted_strays().size)
 }
 
-fn save(options: Options, output: Str) {
+fn save(options: Options, output: Str, counted_strays: Int) {
   {
     if would_overwrite_readings(options) { fail Failure.out_is_readings }
+
+    // The warning comes first, since a reader such as `head` may end the run by closing the pipe.
+    if counted_strays > 0 { warn_of_strays(counted_strays) }
     io.save_or_print(options.out?.path(), add => add(output))
   } catch io.Error(error) {
     fail Failure.write_failed("{error}")
   }
+}
+
+fn warn_of_strays(count: Int) {
+  strays = count.with_noun("stray sherd still counts", "stray sherds still count")
+  io.print_error("clay-biplot: {strays}; see --strays and --set-aside")
 }
 
 fn report_error(exit_code: u8, message: Str) -> u8 {

@@ -3,7 +3,7 @@ import file_details
 import server/scenarios {
   CommandResult, main_host, read_file, read_file_bytes, run_command, write_file,
 }
-import ./samples { one_stray, row_like, valley }
+import ./samples { one_stray, row_like, three_strays, valley }
 
 fn with_tool(scene: fn()) {
   scenarios.run(main, autostart: false, files: [("in.csv", valley)], scene)
@@ -256,5 +256,35 @@ test "--strays needs no axes" with scenarios {
   with_tool(() => {
     expect run_command("--strays", input: "sample,workshop,Al,Ca,Fe\na,Bay,1,2,3")
       == CommandResult { stdout: strays_header + "a,Bay,,,too few sherds,,,\n" }
+  })
+}
+
+fn warning(strays: Str) -> Text { "clay-biplot: {strays}; see --strays and --set-aside\n" }
+
+test "a stray still counts in the distances, with a warning" with scenarios {
+  with_tool(() => {
+    expect run_command("--distances", input: one_stray) == CommandResult {
+      stdout: """
+        fragment,workshop,distance,limit,match,substituted,workshop_substituted
+        jug,Bay,0.52,4.49,likely,,
+        jug,Ridge,7.14,4.58,no,,
+        lamp,Ridge,0.10,4.58,likely,,
+        lamp,Bay,1.75,4.49,likely,,
+
+        """,
+      stderr: warning("1 stray sherd still counts"),
+    }
+  })
+}
+
+test "a picture or a table with strays has one warning, and a refusal has none" with scenarios {
+  options = each("", "--distances")
+  with_tool(() => {
+    expect run_command("{options} -o out", input: three_strays)
+      == CommandResult { stderr: warning("3 stray sherds still count") }
+    expect run_command("{options} -o in.csv", input: three_strays)
+      == refusal(2, "--out would overwrite the readings")
+    expect run_command("{options} -o out", input: valley + row_like("F7", "A1", "Annex"))
+      == CommandResult {}
   })
 }

@@ -13,6 +13,16 @@ pub fn Screening.of(survey: Survey) -> Screening {
   }
 }
 
+// Every stray, with its workshop's position, sorted by name.
+pub fn Screening.strays(self) -> List<(Int, Stray)> {
+  var found = List<(Int, Stray)>()
+  for index, workshop in @workshops {
+    for stray in workshop.strays { found.push((index, stray)) }
+  }
+
+  found.sorted_by(((_, stray)) => stray.sample.name[..])
+}
+
 // The workshops whose kept sherds this sample would match as a fragment, nearest first.
 pub fn Screening.likely_workshops(self, sample: Sample) -> List<Int> {
   ratios = sample.log_ratios()

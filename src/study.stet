@@ -1,9 +1,12 @@
 // The whole analysis of a survey, which the picture and the table of distances both show.
 import ./atlas { Atlas, Workshop }
 import ./finding { Finding }
+import ./screening { Screening }
+import ./strays { Stray }
 import ./survey { Sample, Survey }
 
-pub data Study { elements: List<Text>, atlas: Atlas, findings: List<Finding> }
+// The screening's workshops are in the same order as the atlas's.
+pub data Study { elements: List<Text>, atlas: Atlas, findings: List<Finding>, screening: Screening }
 
 pub fn Study.of(survey: Survey) -> Study {
   claim if succeeds { result.elements == survey.elements }
@@ -18,8 +21,11 @@ pub fn Study.of(survey: Survey) -> Study {
 
   atlas = Atlas.fit(survey.groups)
   findings = survey.fragments.map(fragment => Finding.of(fragment, atlas))
-  Study { elements: survey.elements, atlas, findings }
+  Study { elements: survey.elements, atlas, findings, screening: Screening.of(survey) }
 }
+
+// The strays that are among the atlas's sherds, each with its workshop's position.
+pub fn Study.counted_strays(self) -> List<(Int, Stray)> { @screening.strays() }
 
 pub fn Study.substituted_elements(self, sample: Sample) -> List<Text> {
   claim result.size == sample.readings.count(reading => reading is :below_limit(_))

@@ -63,5 +63,11 @@ expect_exit 0 timeout 20 "$PROGRAM" in.csv -o fifo
 wait
 expect_text received '<svg'
 
+# The warning about strays is given even if the output's reader leaves early.
+printf 'sample,workshop,Fe,Al,Cs\na,Bay,10,10,11\nb,Bay,10,11,10\nc,Bay,11,10,10\nd,Bay,99,1,9\n' > stray.csv
+seq 20000 | sed 's/$/,,1,2,3/' >> stray.csv
+"$PROGRAM" stray.csv --distances 2> err | head -n 2 > out
+expect_text err '1 stray sherd still counts'
+
 expect_exit 0 "$PROGRAM" --help
 expect_text out usage
