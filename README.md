@@ -8,6 +8,7 @@ one only appears to belong.
     tmp/clay-biplot examples/valley.csv -o valley.svg    # the picture, for any browser
     tmp/clay-biplot examples/valley.csv --distances      # every distance, as CSV
     tmp/clay-biplot examples/valley.csv --strays         # sherds that don't fit, as CSV
+    tmp/clay-biplot examples/valley.csv --set-aside      # the picture, with those as fragments
 
 It reads standard input if there's no file, and prints if there's no `-o`. It exits with 1 for
 readings that it can't use, 2 for a bad option or a file that it can't read, and 3 if it can't write.
@@ -72,6 +73,10 @@ kept is a *stray*. [METHOD.md](METHOD.md#strays) gives the steps. **The check ha
 
 **By default, strays still count.** Making the picture or `--distances` then writes a warning to standard
 error, and exits with 0.
+
+`--set-aside` makes the picture or `--distances` treat every stray as a fragment, just as if its
+workshop cell were blank, and gives no warning. The picture says at the top how many were set aside, and
+its list and tooltips say from which workshops. It makes no difference to `--strays`.
 
 `--strays` makes a table instead of the picture, and can't be used with `--distances`. It's sorted by
 sherd name.

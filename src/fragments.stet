@@ -82,7 +82,9 @@ pub fn warning(study: Study, finding: Finding) -> Text {
 // What else a reader should know, to follow the conclusion. It may be empty.
 pub fn remarks(study: Study, finding: Finding, view: Frame) -> Text {
   pinned = if place(finding, view).is_pinned { "; off the plot" } else { "" }
-  pinned + plot.substitution_note(study, finding.sample)
+  former = study.set_aside.get(finding.sample.name)
+  origin = former.map(index => "; set aside from {study.atlas.workshops[index].name}") else ""
+  origin + pinned + plot.substitution_note(study, finding.sample)
 }
 
 fn names(study: Study, finding: Finding, verdict: Verdict) -> List<Text> {

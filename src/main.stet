@@ -2,10 +2,11 @@
 import cli
 import io
 import system
+import ./axes { NoAxes }
 import ./distances
 import ./picture
 import ./screening { Screening }
-import ./sheet
+import ./sheet { BadLine }
 import ./stray_table
 import ./study { Study }
 import ./survey { Survey }
@@ -27,11 +28,15 @@ data Options {
   out: cli.File?,   // save to this file instead of printing
   distances: Bool,  // make a CSV table of every distance instead of the SVG picture
   strays: Bool,     // make a CSV table of the sherds that don't fit their workshops instead
+  set_aside: Bool,  // treat those stray sherds as fragments in the picture or the distances
 } where not (distances and strays), "--strays and --distances can't be used together"
 
 Options is cli.Cli { file as "FILE", out as "-o --out OUT" }
 
 type Failure = bad_readings(Text) | read_failed(Text) | write_failed(Text) | out_is_readings
+
+// A picture or a table, and how many strays were taken for sherds in making it.
+data Output { text: Text, counted_strays: Int }
 
 fn read_input(file: cli.File?) -> List<u8> {
   reader = io.reader_or_stdin(file?.path())
@@ -68,26 +73,38 @@ fn run(options: Options) {
 
   input = read_input(options.file) catch error { fail Failure.read_failed("{error}") }
   text = input.utf8() else fail Failure.bad_readings("the readings aren't UTF-8 text")
-  survey = Survey.parse(text) catch error { fail Failure.bad_readings("{error}") }
-  if options.strays {
-    return save(options, stray_table.render(Screening.of(survey)), counted_strays: 0)
+  output = make_output(options, text) catch error {
+    fail Failure.bad_readings(match error {
+      BadLine(bad_line) => "{bad_line}"
+      NoAxes(reason) => reason.message
+    })
   }
 
-  study = Study.of(survey) catch error { fail Failure.bad_readings(error.message) }
-  output = if options.distances { distances.render(study) } else { picture.render(study) }
-  save(options, output, study.counted_strays().size)
+  save(options, output) catch io.Error(error) { fail Failure.write_failed("{error}") }
 }
 
-fn save(options: Options, output: Str, counted_strays: Int) {
-  {
-    if would_overwrite_readings(options) { fail Failure.out_is_readings }
-
-    // The warning comes first, since a reader such as `head` may end the run by closing the pipe.
-    if counted_strays > 0 { warn_of_strays(counted_strays) }
-    io.save_or_print(options.out?.path(), add => add(output))
-  } catch io.Error(error) {
-    fail Failure.write_failed("{error}")
+fn make_output(options: Options, readings: Str) -> Output {
+  if options.strays {
+    table = stray_table.render(Screening.of(Survey.parse(readings)))
+    return Output { text: table, counted_strays: 0 }
   }
+
+  study = if options.set_aside {
+    Study.setting_aside(readings)
+  } else {
+    Study.of(Survey.parse(readings))
+  }
+
+  text = if options.distances { distances.render(study) } else { picture.render(study) }
+  Output { text, counted_strays: study.counted_strays().size }
+}
+
+fn save(options: Options, output: Output) {
+  if would_overwrite_readings(options) { fail Failure.out_is_readings }
+
+  // The warning comes first, since a reader such as `head` may end the run by closing the pipe.
+  if output.counted_strays > 0 { warn_of_strays(output.counted_strays) }
+  io.save_or_print(options.out?.path(), add => add(output.text))
 }
 
 fn warn_of_strays(count: Int) {

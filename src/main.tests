@@ -288,3 +288,38 @@ test "a picture or a table with strays has one warning, and a refusal has none" 
       == CommandResult {}
   })
 }
+
+test "--set-aside measures a stray as a fragment, with no warning" with scenarios {
+  with_tool(() => {
+    expect run_command("--distances --set-aside", input: one_stray) == CommandResult {
+      stdout: """
+        fragment,workshop,distance,limit,match,substituted,workshop_substituted
+        B5,Ridge,0.98,4.58,likely,,
+        B5,Bay,9.77,4.58,no,,
+        jug,Bay,0.15,4.58,likely,,
+        jug,Ridge,7.14,4.58,no,,
+        lamp,Ridge,0.10,4.58,likely,,
+        lamp,Bay,8.51,4.58,no,,
+
+        """,
+    }
+
+    expect run_command("--set-aside -o out", input: one_stray) == CommandResult {}
+  })
+}
+
+test "--set-aside makes no difference to --strays, or if there are none" with scenarios {
+  (options, input) = each(("--strays", three_strays), ("", valley), ("--distances", valley))
+  with_tool(() => {
+    expect run_command("--set-aside {options}", input: input) == run_command(options, input: input)
+  })
+}
+
+test "--set-aside is refused if the sherds that are left give no axes" with scenarios {
+  input = "sample,workshop,Al,Ca,Fe\na,Bay,10,9,9\nb,Bay,11,9,9\nc,Bay,12,9,9\nd,Bay,11,90,1"
+  with_tool(() => {
+    expect run_command("", input: input).exit_code == 0
+    expect run_command("--set-aside", input: input)
+      == refusal(1, "the samples of known origin vary in fewer than two directions")
+  })
+}

@@ -47,8 +47,17 @@ fn draw_heading(study: Study) -> Html {
     + "They hide {hidden.abs().to_fixed(1)}% of the variation, so matches are judged on all the elements."
   """
     <g font-size='21' font-weight='bold'>{marks.text(vec2(frame.left, 36.0), "Pottery clay biplot")}</g>
-    <g font-size='13'>{marks.text(vec2(frame.left, 62.0), summary, color: marks.muted)}</g>
+    <g font-size='13'>{marks.text(vec2(frame.left, 62.0), summary, color: marks.muted)}</g>{draw_set_aside(study.set_aside.size)}
     """
+}
+
+fn draw_set_aside(count: Int) -> Html {
+  if count == 0 { return "" }
+  words = count.with_noun(
+    "stray sherd was set aside, and is treated as a fragment",
+    "stray sherds were set aside, and are treated as fragments",
+  )
+  "<g font-size='13'>{marks.bold(marks.text(vec2(frame.right, 38.0), words, "end"))}</g>"
 }
 
 fn draw_omissions(omitted: Int) -> Html {

@@ -1,5 +1,5 @@
 import ./axes { NoAxes }
-import ./samples { row_like, study_of, valley }
+import ./samples { one_stray, row_like, study_of, three_strays, valley }
 
 fn picture_of(text: Str) -> Text { render(study_of(text)) }
 
@@ -247,4 +247,22 @@ test "however long the names are, the page prints each finding and note whole" (
   notes = printed(layer(picture, "key"))
   expect notes.contains(unspaced("({padding}Cs)")) and notes.contains(unspaced("{padding}Annex"))
   expect not picture.contains("…")
+}
+
+test "strays that are set aside are drawn as fragments, and the page says where they came from" {
+  picture = render(Study.setting_aside(three_strays))
+  blanked =
+    picture_of(three_strays.replace("5,Bay", "5,").replace("6,Bay", "6,").replace("5,Ridge", "5,"))
+  for id in ["grid", "outlines", "arrows", "sherds", "labels"] {
+    expect layer(picture, id) == layer(blanked, id)
+  }
+
+  expect picture.contains(">3 stray sherds were set aside, and are treated as fragments<")
+  expect picture.contains("<title>B5: likely Ridge; set aside from Bay</title>")
+  expect picture.contains("<title>R5: unassigned; set aside from Ridge; off the plot</title>")
+  listing = layer(picture, "ledger")
+  expect listing.contains(">Nearest is Ridge, at 0.98 (limit 4.58); set aside from Bay<")
+  expect listing.count("set aside from") == 3
+  expect render(Study.setting_aside(one_stray)).contains(">1 stray sherd was set aside")
+  expect not picture_of(three_strays).contains("set aside")
 }

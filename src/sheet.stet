@@ -255,6 +255,18 @@ fn Sheet.add(edit self, cells: [Text], line: Int) {
   })
 }
 
+// The same file, but with the workshop cells of these samples left blank.
+pub fn Sheet.blanking(take self, names: Set<Text>) -> Sheet {
+  for edit row in @rows {
+    if names.has(row.sample.name) {
+      row.origin = ""
+      row.origin_key = ""
+    }
+  }
+
+  self
+}
+
 expect opening_size("sample,workshop,Al") == "sample,workshop".size
 expect opening_size(each("", " ,\n", "sample,workshop", "sample,\"workshop\n")) is none
 expect opening_size(List.filled(1000, u8(0))) == 15

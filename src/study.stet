@@ -2,13 +2,33 @@
 import ./atlas { Atlas, Workshop }
 import ./finding { Finding }
 import ./screening { Screening }
+import ./sheet { Sheet }
 import ./strays { Stray }
 import ./survey { Sample, Survey }
 
-// The screening's workshops are in the same order as the atlas's.
-pub data Study { elements: List<Text>, atlas: Atlas, findings: List<Finding>, screening: Screening }
+// `screening` is of the file as given, and its workshops are in the same order as the atlas's.
+// `set_aside` is empty unless the strays were made fragments, and then gives each one's workshop.
+pub data Study {
+  elements: List<Text>,
+  atlas: Atlas,
+  findings: List<Finding>,
+  screening: Screening,
+  set_aside: Map<Text, Int>,
+}
 
-pub fn Study.of(survey: Survey) -> Study {
+// Strays count like any other sherds.
+pub fn Study.of(survey: Survey) -> Study { Study.new(survey, Screening.of(survey), Map()) }
+
+// Studies the file as if the strays' workshop cells were blank. Moving them within the survey
+// wouldn't quite do, since a workshop may have taken its spelling from a stray.
+pub fn Study.setting_aside(text: Str) -> Study {
+  sheet = Sheet.parse(text)
+  screening = Screening.of(Survey.of(sheet))
+  set_aside = Map.of(screening.strays(), ((workshop, stray)) => (stray.sample.name, workshop))
+  Study.new(Survey.of(sheet.blanking(Set.of(set_aside.keys()))), screening, set_aside)
+}
+
+fn Study.new(survey: Survey, take screening: Screening, take set_aside: Map<Text, Int>) -> Study {
   claim if succeeds { result.elements == survey.elements }
 
   // The atlas depends only on the known sherds, and a finding only on the atlas and its fragment.
@@ -21,11 +41,13 @@ pub fn Study.of(survey: Survey) -> Study {
 
   atlas = Atlas.fit(survey.groups)
   findings = survey.fragments.map(fragment => Finding.of(fragment, atlas))
-  Study { elements: survey.elements, atlas, findings, screening: Screening.of(survey) }
+  Study { elements: survey.elements, atlas, findings, screening, set_aside }
 }
 
 // The strays that are among the atlas's sherds, each with its workshop's position.
-pub fn Study.counted_strays(self) -> List<(Int, Stray)> { @screening.strays() }
+pub fn Study.counted_strays(self) -> List<(Int, Stray)> {
+  if @set_aside.is_empty() { @screening.strays() } else { [] }
+}
 
 pub fn Study.substituted_elements(self, sample: Sample) -> List<Text> {
   claim result.size == sample.readings.count(reading => reading is :below_limit(_))

@@ -1,5 +1,6 @@
+import ./axes { NoAxes }
 import ./finding { Verdict }
-import ./samples { row_like, study_of, valley }
+import ./samples { one_stray, row_like, study_of, valley }
 
 type Amount = Int where 1 <= it <= 1_000_000
 
@@ -80,4 +81,55 @@ test "a no-break space in some of a workshop's rows doesn't split it in two" {
   study = study_of(valley.replace("Red Quarry,8", "Red\u{a0}Quarry,8"))
   expect study.findings[2].workshops(:likely).size == 1
   expect study.atlas.workshops.size == 4
+}
+
+test "setting a mislabeled sherd aside undoes its false matches" {
+  text = valley.replace("HB-01,Harbour", "HB-01,Hill Kilns")
+  expect [0, 3].all(fragment => study_of(text).names(fragment, :likely).contains("Hill Kilns"))
+  study = Study.setting_aside(text)
+  expect [0, 3, 8].map(fragment => study.names(fragment, :likely))
+    == ["Harbour", "River Bend", "Harbour"]
+}
+
+test "a workshop doesn't keep the spelling of a stray that's set aside" {
+  text = one_stray.replace("B5,Bay", "A5,BAY")
+  expect study_of(text).atlas.workshops[0].name == "BAY"
+  expect Study.setting_aside(text).atlas.workshops[0].name == "Bay"
+}
+
+table Origin | cell: Str {
+  bay        | "Bay"
+  bay_upper  | "BAY"
+  cove       | "Cove"
+  fragment   | ""
+}
+
+// Most readings are close together, so that the few others make strays.
+fn cell_for(amount: u8) -> Text {
+  if amount % 16 == 1 { "<900" } else { "{50 + amount % 8}" }
+}
+
+fn file_of(rows: [(Origin, [u8; 3])], blanked: [Text]) -> Text {
+  var text = "sample,workshop,Fe,Al,Cs"
+  for index, (origin, amounts) in rows {
+    workshop = if blanked.has("s{index}") { "" } else { origin.cell }
+    text.add("\ns{index},{workshop},{amounts.map(amount => cell_for(amount)).join(",")}")
+  }
+
+  text
+}
+
+test "setting strays aside gives just what blanking their cells does" (
+  rows: List<(Origin, [u8; 3])>,
+) {
+  text = file_of(rows, [])
+  found = Screening.of(Survey.parse(text)).strays()
+  expected = study_of(file_of(rows, found.map(((_, stray)) => stray.sample.name))) catch NoAxes(_) {
+    expect Study.setting_aside(text) fails NoAxes(_)
+    return
+  }
+
+  study = Study.setting_aside(text)
+  expect study.atlas == expected.atlas and study.findings == expected.findings
+  expect study.counted_strays().is_empty() and study.set_aside.size == found.size
 }

@@ -90,7 +90,7 @@ spec fn is_fragment(row: Row) -> Bool {
     or origin == "nan"
 }
 
-fn Survey.of(sheet: Sheet) -> Survey {
+pub fn Survey.of(sheet: Sheet) -> Survey {
   claim result.elements == sheet.elements
 
   // The fragments are just the rows of unknown origin.
