@@ -53,6 +53,7 @@ workshops as well as large ones.
 - **Diamonds** are fragments. A likely match has its workshop's color, and an unassigned one is black.
   A fragment matches if its Mahalanobis distance is within the workshop's 95% limit (Hotelling's T²).
 - A **red ring** marks a fragment that's inside a workshop's outline but doesn't match it.
+- A **black square** marks a stray sherd, which doesn't fit the rest of its workshop.
 - A **hollow** symbol has a substituted reading. Point at any sample to see its name and which one.
 - A list under the plot gives each fragment's finding, and shows its distance from every workshop.
 
@@ -72,7 +73,9 @@ kept is a *stray*. [METHOD.md](METHOD.md#strays) gives the steps. **The check ha
 - It needs more than half of a workshop to be right.
 
 **By default, strays still count.** Making the picture or `--distances` then writes a warning to standard
-error, and exits with 0.
+error, and exits with 0. The picture labels each stray, and lists it under the plot with its workshop,
+distance, limit, likely workshops and substituted elements. A fragment that matches a workshop with
+strays is told so in the list of fragments.
 
 `--set-aside` makes the picture or `--distances` treat every stray as a fragment, just as if its
 workshop cell were blank, and gives no warning. The picture says at the top how many were set aside, and

@@ -62,6 +62,12 @@ fn symbol(entry: Entry, at: Pixel) -> Html {
 // The entries that only some surveys need. Each symbol is drawn around (0, 0).
 fn notes(study: Study) -> List<(Html, Text)> {
   var entries = List<(Html, Text)>()
+  if not study.counted_strays().is_empty() {
+    boxed: Html =
+      "{marks.stray_box(vec2(0.0, 0.0))}{marks.dot(vec2(0.0, 0.0), marks.workshop_color(0), false)}"
+    entries.push((boxed, "Stray sherd: it doesn't fit the rest of its workshop, but still counts"))
+  }
+
   substituted = study.elements_with_substitutes()
   if not substituted.is_empty() {
     hollow: Html =

@@ -10,6 +10,8 @@ import ./lettering { line_height }
 import ./marks
 import ./outline
 import ./plot
+import ./stray_list
+import ./strays { Stray }
 import ./study { Study }
 
 const max_label_width = 230.0
@@ -65,6 +67,10 @@ fn space_around_symbols(study: Study, view: Frame) -> LabelSpace {
     }
   }
 
+  for (_, stray) in study.counted_strays() {
+    space.reserve(Area.around(stray_list.place(study, stray, view), vec2(15.0, 15.0)), :light)
+  }
+
   for finding in study.findings {
     target = fragment_target(finding, view)
     space.reserve(Area.around(target.center, vec2(1.5, 1.5) * target.radius), :solid)
@@ -90,6 +96,10 @@ fn labels_by_priority(study: Study, view: Frame) -> List<Label> {
     })
   }
 
+  for (workshop, stray) in study.counted_strays() {
+    labels.push(stray_label(study, workshop, stray, view))
+  }
+
   // Findings that could mislead come first, and those that say least come last.
   ranked = study.findings.sorted_by(finding => {
     (not fragments.is_lookalike(finding), finding.workshops(:likely).is_empty())
@@ -109,6 +119,16 @@ fn workshop_target(workshop: Workshop, view: Frame) -> Target {
   }
 
   Target { center: view.pixel(outermost.point), radius, heading: frame.flipped(outermost.point) }
+}
+
+fn stray_label(study: Study, workshop: Int, stray: Stray, view: Frame) -> Label {
+  center = stray_list.place(study, stray, view)
+  color = marks.workshop_color(workshop)
+  Label {
+    target: Target { center, radius: 10.0, heading: vec2(1.0, 0.0) },
+    name: lines_of(stray.sample.name, color),
+    finding: lines_of("stray in {study.atlas.workshops[workshop].name}", color),
+  }
 }
 
 fn fragment_target(finding: Finding, view: Frame) -> Target {

@@ -4,7 +4,7 @@ import markup
 import vectors { vec2 }
 import ./finding { Comparison, Finding }
 import ./fragments { Place }
-import ./frame { Frame }
+import ./frame { Frame, Pixel }
 import ./lettering
 import ./marks { Section, muted }
 import ./study { Study }
@@ -69,26 +69,52 @@ fn draw_heading(rows_top: F64, bottom: F64) -> Html {
     """
 }
 
-// A row is as tall as its words need.
 fn draw_row(study: Study, finding: Finding, view: Frame, top: F64) -> Section {
-  room = strip_left - 20.0 - words_left
-  summary = lettering.wrapped("{finding.sample.name}: {fragments.conclusion(study, finding)}", room)
+  summary = "{finding.sample.name}: {fragments.conclusion(study, finding)}"
   details =
-    lettering.wrapped(nearest(study, finding) + fragments.remarks(study, finding, view), room)
-  summary_at = vec2(words_left, top + row_padding + line_spacing / 2.0)
-  details_at = summary_at + vec2(0.0, F64(summary.size) * line_spacing)
-  upper = marks.paragraph(summary_at, summary, line_spacing)
-  lower = marks.paragraph(details_at, details, line_spacing, muted)
-
-  bottom = top + F64(summary.size + details.size) * line_spacing + 2.0 * row_padding
-  middle = (top + bottom) / 2.0
-  rule = marks.line(vec2(frame.left, top), vec2(frame.right, top), "#e2dacd")
-  symbol =
-    fragments.symbol(finding, Place { pixel: vec2(frame.left + 12.0, middle), is_pinned: false })
+    nearest(study, finding) + fragments.remarks(study, finding, view) + caution(study, finding)
+  entry = draw_entry(summary, details, top, strip_left - 20.0, pixel => {
+    fragments.symbol(finding, Place { pixel, is_pinned: false })
+  })
 
   // The nearest is drawn last, so that nothing hides it.
+  middle = (top + entry.bottom) / 2.0
   dots = finding.comparisons.reversed().map(comparison => draw_distance(study, comparison, middle))
-  Section { drawn: "{rule}{symbol}{marks.bold(upper)}{lower}{dots}\n", bottom }
+  Section { drawn: "{entry.drawn}{dots}\n", bottom: entry.bottom }
+}
+
+// A symbol and its words, which reach as far as `right`. It's as tall as they need.
+pub fn draw_entry(
+  summary: Str,
+  details: Str,
+  top: F64,
+  right: F64,
+  symbol_at: fn(Pixel) -> Html,
+) -> Section {
+  summary_lines = lettering.wrapped(summary, right - words_left)
+  details_lines = lettering.wrapped(details, right - words_left)
+  summary_at = vec2(words_left, top + row_padding + line_spacing / 2.0)
+  details_at = summary_at + vec2(0.0, F64(summary_lines.size) * line_spacing)
+  upper = marks.paragraph(summary_at, summary_lines, line_spacing)
+  lower = marks.paragraph(details_at, details_lines, line_spacing, muted)
+
+  bottom = top + F64(summary_lines.size + details_lines.size) * line_spacing + 2.0 * row_padding
+  rule = marks.line(vec2(frame.left, top), vec2(frame.right, top), "#e2dacd")
+  symbol = symbol_at(vec2(frame.left + 12.0, (top + bottom) / 2.0))
+  Section { drawn: "{rule}{symbol}{marks.bold(upper)}{lower}", bottom }
+}
+
+// Names each workshop that the fragment matches and that has strays, or is empty if none has.
+fn caution(study: Study, finding: Finding) -> Text {
+  var words = ""
+  for workshop in finding.workshops(:likely) {
+    count = study.strays_counted_in(workshop)
+    if count == 0 { continue }
+    strays = count.with_noun("stray sherd", "stray sherds")
+    words.add("; matches {study.atlas.workshops[workshop].name}, which has {strays}")
+  }
+
+  words
 }
 
 fn nearest(study: Study, finding: Finding) -> Text {

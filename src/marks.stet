@@ -63,6 +63,11 @@ pub fn warning_ring(at: Pixel) -> Html {
   "<circle cx='{px(at.x)}' cy='{px(at.y)}' r='11.5' fill='none' stroke='{warning}' stroke-width='2' stroke-dasharray='4 2'/>"
 }
 
+// Square, unbroken and black, so that it's unlike the ring even without color.
+pub fn stray_box(at: Pixel) -> Html {
+  "<rect x='{px(at.x - 7.0)}' y='{px(at.y - 7.0)}' width='14' height='14' fill='none' stroke='{ink}' stroke-width='1.6'/>"
+}
+
 pub fn line(from: Pixel, to: Pixel, color: Str) -> Html {
   "<path d='M{pair(from)}L{pair(to)}' stroke='{color}'/>"
 }

@@ -8,6 +8,7 @@ import ./labels
 import ./ledger
 import ./marks
 import ./plot
+import ./stray_list
 import ./study { Study }
 
 const width = 1000.0
@@ -21,16 +22,17 @@ pub fn render(study: Study) -> Text {
   view = Frame.around(study.atlas.low, study.atlas.high)
   labeling = labels.draw(study, view)
   legend = key.draw(study, frame.bottom + 56.0)
-  listing = ledger.draw(study, view, legend.bottom + 12.0)
+  strays = stray_list.draw(study, legend.bottom + 12.0)
+  listing = ledger.draw(study, view, strays.bottom)
   height = listing.bottom + 20.0
   page: Html = """
     <svg xmlns='http://www.w3.org/2000/svg' width='{width}' height='{height}' viewBox='0 0 {width} {height}' font-family='Helvetica, Arial, sans-serif' font-size='12'>
     <rect width='100%' height='100%' fill='{marks.paper}'/>
     {draw_heading(study)}
-    {plot.draw(study, view)}
+    {plot.draw(study, view)}{stray_list.draw_marks(study, view)}
     {fragments.draw(study, view)}
     {labeling.drawn}{draw_omissions(labeling.omitted)}
-    {legend.drawn}
+    {legend.drawn}{strays.drawn}
     {listing.drawn}
     </svg>
 

@@ -266,3 +266,67 @@ test "strays that are set aside are drawn as fragments, and the page says where 
   expect render(Study.setting_aside(one_stray)).contains(">1 stray sherd was set aside")
   expect not picture_of(three_strays).contains("set aside")
 }
+
+test "a sherd that's moved to any other workshop is boxed, labeled and listed" {
+  row = valley.lines()[each(1..58)]
+  [name, workshop, ..] = row.split(',').list() else panic("it has cells")
+  wrong = each("Harbour", "Hill Kilns", "Red Quarry", "River Bend")
+  if wrong == workshop { return }
+  picture = picture_of(valley.replace("{name},{workshop}", "{name},{wrong}"))
+  expect printed(layer(picture, "labels")).contains(unspaced("{name} stray in {wrong}"))
+  expect layer(picture, "strays").contains(">{name}: stray in {wrong}, ")
+
+  dot = line_with(layer(picture, "sherds"), "<title>{name}:")
+  center = vec2(number_in(dot, "cx"), number_in(dot, "cy"))
+  expect layer(picture, "stray-marks").split_text("<rect")[1..].any(box => {
+    (vec2(number_in(box, "x"), number_in(box, "y")) + vec2(7.0, 7.0) - center).length() < 0.15
+  })
+}
+
+fn number_in(element: Str, attribute: Str) -> F64 {
+  rest = element.cut_text(" {attribute}='").1 else panic("there's no {attribute}")
+  rest.cut('\'').0.to_float() else panic("it's a number")
+}
+
+test "a stray's mark is in the key, and is neither red nor round" {
+  picture = picture_of(three_strays)
+  boxes = layer(picture, "stray-marks")
+  expect boxes.count("<rect") == 3
+  expect not boxes.contains(marks.warning) and not boxes.contains("<circle")
+  expect layer(picture, "key").contains("<rect") and layer(picture, "key").contains(">Stray sherd:")
+}
+
+test "the list gives each stray's workshop, figures, likely workshops and substitutes" {
+  expect printed(layer(picture_of(three_strays.replace(",2.8,1290", ",<4.3,1290")), "strays"))
+    == unspaced("""
+      Stray sherds, which still count
+      B5: stray in Bay, likely Ridge
+      At 9.77 from the kept sherds (99% limit 6.38)
+      B6: stray in Bay, likely Ridge
+      At 7.80 from the kept sherds (99% limit 6.38)
+      R5: stray in Ridge, matches no workshop
+      At 27.81 from the kept sherds (99% limit 6.38); substituted: Cs
+      """)
+}
+
+test "just the fragments that match a workshop with strays are told so" {
+  text = valley.replace("HB-01,Harbour", "HB-01,Hill Kilns")
+  entries =
+    layer(picture_of(text), "ledger").split_text(">F")[2..].map(entry => printed(">{entry}"))
+  told = entries.filter(entry => entry.contains("stray"))
+  expect told.map(entry => entry[..1]) == ["1", "2", "4"]
+  expect told.all(
+    entry => entry.contains(unspaced("; matches Hill Kilns, which has 1 stray sherd"))
+  )
+}
+
+test "a stray keeps its label however many fragments want one" {
+  copies = List.filled_by(100, i => row_like("F5", "Copy {i}", "")).join("")
+  picture = picture_of(valley.replace("HB-01,Harbour", "HB-01,Hill Kilns") + copies)
+  expect picture.contains("No room") and layer(picture, "labels").contains(">HB-01<")
+}
+
+test "nothing is marked or listed as a stray if there are none, or they're set aside" {
+  expect not picture_of(valley).lower_ascii().contains("stray")
+  expect render(Study.setting_aside(three_strays)).lower_ascii().count("stray") == 1
+}

@@ -49,6 +49,10 @@ pub fn Study.counted_strays(self) -> List<(Int, Stray)> {
   if @set_aside.is_empty() { @screening.strays() } else { [] }
 }
 
+pub fn Study.strays_counted_in(self, workshop: Int) -> Int {
+  if @set_aside.is_empty() { @screening.workshops[workshop].strays.size } else { 0 }
+}
+
 pub fn Study.substituted_elements(self, sample: Sample) -> List<Text> {
   claim result.size == sample.readings.count(reading => reading is :below_limit(_))
   claim every index, reading in sample.readings {
