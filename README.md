@@ -56,6 +56,7 @@ workshops as well as large ones.
 - A **black square** marks a stray sherd, which doesn't fit the rest of its workshop.
 - A **hollow** symbol has a substituted reading. Point at any sample to see its name and which one.
 - A list under the plot gives each fragment's finding, and shows its distance from every workshop.
+- A line in the key names any workshops that are too small to check for strays.
 
 ## The table
 

@@ -6,6 +6,7 @@ import ./lettering { line_height }
 import ./marks { Section, ink, muted }
 import ./reading
 import ./spread
+import ./strays
 import ./study { Study }
 
 const row_height = 26.0
@@ -83,5 +84,20 @@ fn notes(study: Study) -> List<(Html, Text)> {
     entries.push((marks.dot(vec2(0.0, 0.0), marks.workshop_color(index), false), words))
   }
 
+  unchecked = unchecked_workshops(study)
+  if not unchecked.is_empty() {
+    words = "Fewer than {strays.min_sherds} sherds, so too small to check for strays: {unchecked.join(", ")}"
+    entries.push(("", words))
+  }
+
   entries
+}
+
+fn unchecked_workshops(study: Study) -> List<Text> {
+  var names = List<Text>()
+  for index, sifted in study.screening.workshops {
+    if not sifted.is_checked() { names.push(study.atlas.workshops[index].name) }
+  }
+
+  names
 }

@@ -330,3 +330,14 @@ test "nothing is marked or listed as a stray if there are none, or they're set a
   expect not picture_of(valley).lower_ascii().contains("stray")
   expect render(Study.setting_aside(three_strays)).lower_ascii().count("stray") == 1
 }
+
+test "either picture names the workshops that are too small to check" {
+  text = one_stray.replace("R4,Ridge", "R4,Annex")
+  picture = render(if each(false, true) { Study.setting_aside(text) } else { study_of(text) })
+  expect layer(picture, "key").contains("too small to check for strays: Annex, Ridge<")
+}
+
+test "a workshop that's left with three sherds was still checked" {
+  picture = render(Study.setting_aside(one_stray.replace("B4,Bay", "B4,")))
+  expect picture.contains("set aside from Bay") and not picture.contains("too small")
+}
