@@ -27,3 +27,12 @@ assert len(rows) == WORKSHOPS * FRAGMENTS * WORKSHOPS
 matches = [row for row in rows if row[4] == "likely"]
 assert all(fragment.startswith(workshop + "-") for fragment, workshop, *_ in matches)
 assert 0.92 < len(matches) / (WORKSHOPS * FRAGMENTS) < 0.98
+
+# Every sherd is true, so only a few in 100 may be called strays.
+table = subprocess.check_output([program, "large.csv", "--strays"], text=True, timeout=60)
+strays = len(table.splitlines()) - 1
+assert 0 < strays < 0.05 * WORKSHOPS * SHERDS
+assert len(ElementTree.parse("large.svg").find("*[@id='stray-marks']")) == strays
+
+subprocess.run([program, "large.csv", "--set-aside", "-o", "large.svg"], check=True, timeout=60)
+assert len(ElementTree.parse("large.svg").find("*[@id='sherds']")) == WORKSHOPS * SHERDS - strays

@@ -1,5 +1,5 @@
 #!/usr/bin/env python3
-"""Compares the built program's picture and distances with a separate version of METHOD.md.
+"""Compares the built program's picture and tables with a separate version of METHOD.md.
 
 The reference uses other algorithms than the program: power iteration for the axes, an orthonormal
 basis with Gaussian elimination for the distances, and Simpson's rule for the F distribution.
@@ -9,6 +9,7 @@ import functools
 import math
 import os
 import random
+import statistics
 import subprocess
 from pathlib import Path
 from xml.etree import ElementTree
@@ -75,8 +76,8 @@ def mahalanobis(point, sherds):
 
 
 @functools.cache
-def f_95(a, b):
-    """The 95% point of F(a, b). Its density in t, where F = b/a tan(t)^2, is smooth."""
+def f_point(share, a, b):
+    """The point that this share of F(a, b) is below. Its density in t, where F = b/a tan(t)^2, is smooth."""
 
     def area(end):
         weights = [1, *[4, 2] * 199, 4, 1]
@@ -84,16 +85,41 @@ def f_95(a, b):
         return end * dot(weights, [math.sin(t) ** (a - 1) * math.cos(t) ** (b - 1) for t in angles])
 
     low, high = 0, math.pi / 2
-    wanted = 0.95 * area(high)
+    wanted = share * area(high)
     while high - low > 1e-10:
         middle = (low + high) / 2
         low, high = (middle, high) if area(middle) < wanted else (low, middle)
     return b / a * math.tan(low) ** 2
 
 
-def limit_of(sherds):
+def limit_of(sherds, share=0.95):
     p, f = len(sherds[0]) - 1, freedom_of(sherds)
-    return math.sqrt(f_95(p, f - p + 1) * f * p / (f - p + 1) * (1 + 1 / len(sherds)))
+    return math.sqrt(f_point(share, p, f - p + 1) * f * p / (f - p + 1) * (1 + 1 / len(sherds)))
+
+
+def kept_names(points):
+    """Takes the log ratios of one workshop's sherds, by name."""
+    if len(points) < 4:
+        return set(points)
+    medians = [statistics.median(column) for column in zip(*points.values())]
+    kept = set(sorted(points, key=lambda name: (math.dist(points[name], medians), name))[: len(points) // 2 + 1])
+    while True:
+        sherds = [points[name] for name in sorted(kept)]
+        joining = {name for name in points.keys() - kept if mahalanobis(points[name], sherds) <= limit_of(sherds, 0.99)}
+        if not joining:
+            return kept
+        kept |= joining
+
+
+def with_strays_blanked(samples):
+    kept = set()
+    for workshop in sherds_by_workshop(samples):
+        kept |= kept_names({name: log_ratios(c) for name, (origin, c) in samples.items() if origin == workshop})
+    return {name: (origin if name in kept else "", cells) for name, (origin, cells) in samples.items()}
+
+
+def strays_in(samples):
+    return sorted(name for name, sample in with_strays_blanked(samples).items() if sample != samples[name])
 
 
 def make_samples(rng, elements, workshop_sizes):
@@ -109,6 +135,16 @@ def make_samples(rng, elements, workshop_sizes):
     return samples
 
 
+def mislabel(rng, samples):
+    """Swaps the workshops of a few pairs of sherds, and mistypes a reading in a few others."""
+    sherds = [name for name, (origin, _) in samples.items() if origin]
+    for _ in range(3):
+        a, b, c = rng.sample(sherds, 3)
+        samples[a], samples[b] = (samples[b][0], samples[a][1]), (samples[a][0], samples[b][1])
+        samples[c][1][rng.randrange(len(samples[c][1]))] = rng.choice(["75", "<0.9"])
+    return samples
+
+
 def read_valley():
     with open(Path(__file__).parent.parent / "examples/valley.csv") as file:
         return {row["sample"]: (row["workshop"], [row[e] for e in ELEMENTS]) for row in csv.DictReader(file)}
@@ -120,11 +156,16 @@ def sherds_by_workshop(samples):
 
 
 def run(samples, *options):
+    """Returns the output, having checked that it came with a warning just if strays counted in it."""
     _, cells = next(iter(samples.values()))
     rows = [["sample", "workshop", *ELEMENTS[: len(cells)]]]
     rows += [[name, workshop, *cells] for name, (workshop, cells) in samples.items()]
     text = "\n".join(",".join(row) for row in rows)
-    return subprocess.check_output([os.environ["PROGRAM"], *options], input=text, encoding="utf-8")
+    done = subprocess.run([os.environ["PROGRAM"], *options], input=text, encoding="utf-8", capture_output=True, check=True)
+    count = 0 if {"--strays", "--set-aside"} & set(options) else len(strays_in(samples))
+    strays = f"{count} stray sherd still counts" if count == 1 else f"{count} stray sherds still count"
+    assert done.stderr == (f"clay-biplot: {strays}; see --strays and --set-aside\n" if count else ""), done.stderr
+    return done.stdout
 
 
 def substituted_in(rows):
@@ -147,6 +188,27 @@ def check_distances(samples, rows):
         assert (row["match"] == "likely") == (distance <= limit), row
         assert row["substituted"] == substituted_in([samples[fragment][1]]), row
         assert row["workshop_substituted"] == substituted_in(c for w, c in samples.values() if w == workshop), row
+
+
+def check_strays(samples, rows):
+    """The table has a row for each stray and each unchecked sherd, by name, with the right figures."""
+    blanked = with_strays_blanked(samples)
+    kept = sherds_by_workshop(blanked)
+    unchecked = {workshop for workshop, sherds in sherds_by_workshop(samples).items() if len(sherds) < 4}
+    names = strays_in(samples) + [name for name, (origin, _) in samples.items() if origin in unchecked]
+    assert [row["sherd"] for row in rows] == sorted(names)
+    for row in rows:
+        workshop, cells = samples[row["sherd"]]
+        assert row["workshop"] == workshop and row["substituted"] == substituted_in([cells]), row
+        assert row["workshop_substituted"] == substituted_in(c for w, c in blanked.values() if w == workshop), row
+        if workshop in unchecked:
+            assert (row["distance"], row["limit"], row["status"], row["likely"]) == ("", "", "too few sherds", ""), row
+            continue
+        assert row["status"] == "stray", row
+        assert abs(float(row["distance"]) - mahalanobis(log_ratios(cells), kept[workshop])) < 0.0051, row
+        assert abs(float(row["limit"]) - limit_of(kept[workshop], 0.99)) < 0.0051, row
+        ranked = sorted((mahalanobis(log_ratios(cells), s) / limit_of(s), w) for w, s in kept.items())
+        assert row["likely"] == "|".join(w for remoteness, w in ranked if remoteness <= 1), row
 
 
 def corners(polygon):
@@ -224,17 +286,38 @@ def check_ledger(layers, rows):
     assert nearest == [f"Nearest is {each[0]}" for each in figures.values()]
 
 
+def layers_of(picture):
+    return {group.get("id"): group for group in ElementTree.fromstring(picture)}
+
+
+def check_set_aside(samples):
+    """With --set-aside, all is as if the strays' workshop cells were blank."""
+    blanked = with_strays_blanked(samples)
+    layers = layers_of(run(samples, "--set-aside"))
+    table = run(samples, "--set-aside", "--distances")
+    rows = list(csv.DictReader(table.splitlines()))
+    check_places(blanked, layers)
+    check_distances(blanked, rows)
+    check_ledger(layers, rows)
+    check_rings(blanked, layers, rows)
+    assert table == run(blanked, "--distances")
+
+
 def check(samples):
     """Returns how many fragments are ringed."""
-    layers = {group.get("id"): group for group in ElementTree.fromstring(run(samples))}
+    layers = layers_of(run(samples))
     rows = list(csv.DictReader(run(samples, "--distances").splitlines()))
     check_places(samples, layers)
     check_distances(samples, rows)
     check_ledger(layers, rows)
+    check_strays(samples, list(csv.DictReader(run(samples, "--strays").splitlines())))
+    assert len(layers.get("stray-marks", [])) == len(strays_in(samples))
     return check_rings(samples, layers, rows)
 
 
-assert abs(f_95(5, 20) - 2.7109) < 1e-4 and abs(f_95(2, 5) - 5.7861) < 1e-4  # From the tables.
+# These are from the tables.
+assert abs(f_point(0.95, 5, 20) - 2.7109) < 1e-4 and abs(f_point(0.95, 2, 5) - 5.7861) < 1e-4
+assert abs(f_point(0.99, 3, 7) - 8.4513) < 1e-4
 assert check(read_valley()) == 2
 
 # These have enough sherds that each workshop's own covariance is used as it is.
@@ -247,3 +330,13 @@ rings = sum(
     for seed, d in enumerate([3, 4, 6, 10])
 )
 assert rings > 20, "too few lookalikes were tried"
+
+# In these, some sherds are in the wrong workshop or have a mistyped reading.
+strays = 0
+for seed, d in enumerate([3, 4, 6, 10] * 2):
+    rng = random.Random(seed)
+    samples = mislabel(rng, make_samples(rng, d, [3, 4, 5, 8, 3 * d - 1, 30]))
+    check(samples)
+    check_set_aside(samples)
+    strays += len(strays_in(samples))
+assert strays > 40, "too few strays were tried"
