@@ -98,8 +98,8 @@ that holds readings.
 **Reading the file**
 - Proved: each cell becomes the reading of the element that heads its column, and is flagged as
   substituted just if it begins with `<`. No sample's line is dropped, and no good row is refused.
-- Proved: a row of unknown origin is a fragment, and is in no workshop. Every other row is in just
-  one workshop, with the rows that name the same one.
+- Proved: a row of unknown origin is a fragment, and is in no workshop. Every other row, unless it's
+  set aside, is in just one workshop, with the rows that name the same one.
 - Proved: a row whose workshop cell is empty or has a question mark is of unknown origin. No sherd
   comes from such a line of the file. This relies on Stet's libraries to split lines into cells and to
   trim the spaces around them.
@@ -111,9 +111,9 @@ that holds readings.
   the plot's range are worked out from those alone. The grid, outlines, arrows and sherds are drawn
   the same whatever the fragments are, and no fragment changes another's finding.
 - Proved: the same rows in any order give exactly the same survey, which is all that the picture and
-  the table are made from.
+  the tables are made from. With `--set-aside`, that's only tested.
 - Only tested: that reordering the elements' columns changes nothing either. Both kinds of
-  reordering are tried on the picture and the table, byte for byte, with tied axes, tied loadings,
+  reordering are tried on the pictures and the tables, byte for byte, with tied axes, tied loadings,
   identical samples and a workshop that's spelled in two cases.
 
 **One scale**
@@ -134,12 +134,29 @@ that holds readings.
   the distances, the limits, the outlines and whether a point is inside one. Workshops of 3 to 29
   sherds, and those in the example, are compared with a separate version of METHOD.md in Python.
 
+**Strays**
+- Proved: a workshop's strays are found from its own sherds alone, and those come in the same order
+  whatever other rows the file has, and whatever order its rows are in.
+- Proved: each sherd is either kept or a stray. A workshop of fewer than four keeps them all, and any
+  other keeps more than half. A stray is beyond the 99% limit of the finally kept sherds, and has its
+  distance from them. Its likely workshops are just those whose kept sherds it would match.
+- Proved: nothing is set aside without `--set-aside`. Without it, no picture or table of distances is
+  printed or saved until the warning has been asked for, with the number of strays, if there are any.
+- Proved: with `--set-aside`, the axes, outlines, distances and findings are those of the same rows
+  with just the strays' workshop cells emptied.
+- Only tested: that the right sherds are kept, so that strays are found at all. The strays are compared
+  with the Python version's, and ties are tried separately. The order of likely workshops, the warning's
+  text and all that the picture says about strays are only tested too.
+
 **What's shown**
-- Proved: the table has a row for each comparison, nearest first, with its own workshop, distance,
+- Proved: `--distances` has a row for each comparison, nearest first, with its own workshop, distance,
   limit and verdict. The list under the plot words a comparison with its own distance and limit, and
   calls the first one the nearest.
-- Proved: each row of the table names just the elements that are substituted in its fragment, and
+- Proved: each row of `--distances` names just the elements that are substituted in its fragment, and
   just those that are substituted in a sherd of its workshop.
+- Proved: a workshop's rows for `--strays` are one for each stray, with its own distance and limit, or
+  one for each sherd if it wasn't checked. Each names just the elements that are substituted in its
+  sherd, and in the kept sherds. The `likely` cell, and sorting and writing the rows, are only tested.
 - Proved: a fragment's symbol is given a ring just if it's a lookalike, and a sample's symbol is
   asked to be hollow just if it has a substituted reading.
 - Only tested: the SVG and CSV text that those become, that a workshop's substituted elements come

@@ -67,8 +67,24 @@ fn run(options: Options) {
     any read_input(_) returned input { text.bytes == input }
   }
 
+  claim before Study.setting_aside(text) {
+    any read_input(_) returned input { text.bytes == input }
+  }
+
   claim before Study.of(survey) {
     any Survey.parse(_) returned parsed { identical(survey, parsed) }
+  }
+
+  // No sherd is set aside unless that's asked for.
+  claim if not options.set_aside or options.strays { Study.setting_aside never called }
+  claim if options.set_aside { Study.of never called }
+
+  // Nothing that strays count in is printed or saved until a warning has said how many there are.
+  claim before io.save_or_print(_, _) {
+    every Study.of(_) returned study {
+      count = study.screening.workshops.sum(workshop => workshop.strays.size)
+      count == 0 or any warn_of_strays(told) returned _ { told == count }
+    }
   }
 
   input = read_input(options.file) catch error { fail Failure.read_failed("{error}") }

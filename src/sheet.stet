@@ -257,6 +257,15 @@ fn Sheet.add(edit self, cells: [Text], line: Int) {
 
 // The same file, but with the workshop cells of these samples left blank.
 pub fn Sheet.blanking(take self, names: Set<Text>) -> Sheet {
+  claim result.elements == old @elements and result.rows.size == (old @rows).size
+  claim every index, row in old @rows {
+    if names.has(row.sample.name) {
+      identical(result.rows[index].sample, row.sample) and result.rows[index].origin == ""
+    } else {
+      identical(result.rows[index], row)
+    }
+  }
+
   for edit row in @rows {
     if names.has(row.sample.name) {
       row.origin = ""

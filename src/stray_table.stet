@@ -20,6 +20,30 @@ pub fn render(screening: Screening) -> Text {
 }
 
 fn rows_for(screening: Screening, workshop: Int) -> List<List<Text>> {
+  // There's a row for each of the workshop's strays, or if it wasn't checked, for each sherd.
+  spec checked = screening.workshops[workshop]
+  spec listed = if checked.is_checked() {
+    checked.strays.map(stray => stray.sample)
+  } else {
+    checked.kept
+  }
+
+  claim result.size == listed.size
+  claim every index, row in result {
+    row.size == header.size
+      and row[0] == listed[index].name
+      and row[1] == screening.names[workshop]
+      and (row[4] == "stray") == checked.is_checked()
+      and row[6] == substituted_cell(screening, [listed[index]])
+      and row[7] == substituted_cell(screening, checked.kept)
+  }
+
+  claim if checked.is_checked() {
+    every index, stray in checked.strays {
+      result[index][2] == stray.distance.to_fixed(2) and result[index][3] == stray.limit.to_fixed(2)
+    }
+  }
+
   name = screening.names[workshop]
   sifted = screening.workshops[workshop]
   in_kept = substituted_cell(screening, sifted.kept)
@@ -49,5 +73,7 @@ fn rows_for(screening: Screening, workshop: Int) -> List<List<Text>> {
 }
 
 fn substituted_cell(screening: Screening, samples: [survey.Sample]) -> Text {
+  claim result == survey.substituted_in(samples, screening.elements).join("|")
+
   survey.substituted_in(samples, screening.elements).join("|")
 }

@@ -1,4 +1,6 @@
 // Finds the sherds that don't fit the rest of their workshop, such as mislabeled or mistyped ones.
+part proofs/strays
+
 import math
 import ./matrix { Vector }
 import ./spread { Spread }
@@ -22,8 +24,27 @@ pub data Sifted { kept: List<Sample>, spread: Spread?, strays: List<Stray> }
 
 pub fn Sifted.is_checked(self) -> Bool { @kept.size + @strays.size >= min_sherds }
 
+spec fn Sifted.sherds(self) -> [Sample] { @kept + @strays.map(stray => stray.sample) }
+
 // Takes one workshop's sherds, sorted by name.
 pub fn sift(sherds: [Sample]) -> Sifted {
+  // Each sherd is either kept or a stray, and a workshop that's too small to check keeps them all.
+  claim is_permutation(result.sherds(), sherds)
+  claim result.is_checked() == (sherds.size >= 4)
+  claim if sherds.size < 4 { result.strays.is_empty() }
+
+  // No workshop loses as many as half of its sherds.
+  claim result.strays.is_empty() or result.strays.size < result.kept.size
+
+  // A stray is beyond the 99% limit of the sherds that are finally kept.
+  claim identical(result.spread, Spread.fit(result.kept.map(sherd => sherd.log_ratios())))
+  claim every stray in result.strays {
+    result.spread is some(spread)
+      and identical(stray.distance, spread.distance(stray.sample.log_ratios()))
+      and identical(stray.limit, spread.limit_for(0.99))
+      and not (stray.distance <= stray.limit)
+  }
+
   points = sherds.map(sherd => sherd.log_ratios())
   if sherds.size < min_sherds {
     return Sifted { kept: copy sherds, spread: Spread.fit(points), strays: [] }
@@ -31,6 +52,8 @@ pub fn sift(sherds: [Sample]) -> Sifted {
 
   var is_kept = middle_half(points)
   loop {
+    invariant is_kept.size == sherds.size and 2 * is_kept.count(flag => flag) > sherds.size
+
     kept = positions_of(true, is_kept)
     rest = positions_of(false, is_kept)
     spread = Spread.fit(kept.map(at => points[at])) else panic("at least three are kept")
@@ -39,7 +62,18 @@ pub fn sift(sherds: [Sample]) -> Sifted {
     if joining.is_empty() {
       strays =
         rest.map(at => Stray { sample: sherds[at], distance: spread.distance(points[at]), limit })
-      return Sifted { kept: kept.map(at => sherds[at]), spread, strays }
+      kept_sherds = kept.map(at => sherds[at])
+      proof flags_share_out(sherds, is_kept, sherds.size)
+      prove identical(kept_sherds, flagged(sherds, is_kept, true, sherds.size))
+      prove identical(
+        strays.map(stray => stray.sample),
+        flagged(sherds, is_kept, false, sherds.size),
+      )
+      prove identical(kept_sherds.map(sherd => sherd.log_ratios()), kept.map(at => points[at]))
+      prove identical(sherds[..sherds.size], sherds)
+      sifted = Sifted { kept: kept_sherds, spread, strays }
+      prove is_permutation(sifted.sherds(), sherds)
+      return sifted
     }
 
     for at in joining { is_kept[at] = true }
@@ -47,12 +81,17 @@ pub fn sift(sherds: [Sample]) -> Sifted {
 }
 
 fn positions_of(wanted: Bool, flags: [Bool]) -> List<Int> {
+  claim result == range_list(0, flags.size).filter(at => flags[at] == wanted)
+  claim result.size == flags.count(flag => flag == wanted)
+
   List.filled_by(flags.size, at => at).filter(at => flags[at] == wanted)
 }
 
 // Flags just over half of the points, which are those nearest the medians. Strays can hide each
 // other by widening the spread, but a few of them can't move the medians far.
 fn middle_half(points: [Vector]) -> List<Bool> {
+  claim result.size == points.size and result.count(flag => flag) == points.size / 2 + 1
+
   medians = List.filled_by(points[0].size, i => matrix.median(points.map(point => point[i])))
   distances = points.map(point => {
     offset = matrix.difference(point, medians)
@@ -67,6 +106,13 @@ fn middle_half(points: [Vector]) -> List<Bool> {
   })
 
   var flags = List.filled(points.size, false)
-  for at in ranked[..count] { flags[at] = true }
+  prove ranked.all_distinct(at => at)
+  for rank, at in ranked[..count] {
+    invariant flags.count(flag => flag) == rank
+    invariant every later in ranked[rank..] { not flags[later] }
+
+    flags[at] = true
+  }
+
   flags
 }

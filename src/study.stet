@@ -17,18 +17,7 @@ pub data Study {
 }
 
 // Strays count like any other sherds.
-pub fn Study.of(survey: Survey) -> Study { Study.new(survey, Screening.of(survey), Map()) }
-
-// Studies the file as if the strays' workshop cells were blank. Moving them within the survey
-// wouldn't quite do, since a workshop may have taken its spelling from a stray.
-pub fn Study.setting_aside(text: Str) -> Study {
-  sheet = Sheet.parse(text)
-  screening = Screening.of(Survey.of(sheet))
-  set_aside = Map.of(screening.strays(), ((workshop, stray)) => (stray.sample.name, workshop))
-  Study.new(Survey.of(sheet.blanking(Set.of(set_aside.keys()))), screening, set_aside)
-}
-
-fn Study.new(survey: Survey, take screening: Screening, take set_aside: Map<Text, Int>) -> Study {
+pub fn Study.of(survey: Survey) -> Study {
   claim if succeeds { result.elements == survey.elements }
 
   // The atlas depends only on the known sherds, and a finding only on the atlas and its fragment.
@@ -39,6 +28,42 @@ fn Study.new(survey: Survey, take screening: Screening, take set_aside: Map<Text
     }
   }
 
+  claim if succeeds { result.set_aside.is_empty() }
+  claim if succeeds { identical(result.screening, Screening.of(survey)) }
+
+  Study.new(survey, Screening.of(survey), Map())
+}
+
+// Studies the file as if the strays' workshop cells were blank. Moving them within the survey
+// wouldn't quite do, since a workshop may have taken its spelling from a stray.
+pub fn Study.setting_aside(text: Str) -> Study {
+  claim if succeeds {
+    identical(result.screening, Screening.of(Survey.of(Sheet.parse(text))))
+  }
+
+  claim if succeeds {
+    every name: Text {
+      result.set_aside.has(name) == result.screening.is_stray(name)
+    }
+  }
+
+  claim if succeeds {
+    blanked = Survey.of(Sheet.parse(text).blanking(Set.of(result.set_aside.keys())))
+    result.elements == blanked.elements
+      and identical(result.atlas, Atlas.fit(blanked.groups))
+      and result.findings.size == blanked.fragments.size
+      and every index, fragment in blanked.fragments {
+        identical(result.findings[index], Finding.of(fragment, result.atlas))
+      }
+  }
+
+  sheet = Sheet.parse(text)
+  screening = Screening.of(Survey.of(sheet))
+  set_aside = Map.of(screening.strays(), ((workshop, stray)) => (stray.sample.name, workshop))
+  Study.new(Survey.of(sheet.blanking(Set.of(set_aside.keys()))), screening, set_aside)
+}
+
+fn Study.new(survey: Survey, take screening: Screening, take set_aside: Map<Text, Int>) -> Study {
   atlas = Atlas.fit(survey.groups)
   findings = survey.fragments.map(fragment => Finding.of(fragment, atlas))
   Study { elements: survey.elements, atlas, findings, screening, set_aside }

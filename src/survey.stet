@@ -159,6 +159,23 @@ pub proof fn row_order_is_ignored(a: Sheet, b: Sheet) {
   one_order_by_name(a, b, row => is_unknown(row))
 }
 
+// A workshop's sherds, from which alone its strays are found, come in the same order whatever other
+// rows the file has, and whatever order its rows are in.
+pub proof fn other_rows_leave_a_workshop_alone(a: Sheet, b: Sheet, in_a: Int, in_b: Int) {
+  require 0 <= in_a < Survey.of(a).groups.size, 0 <= in_b < Survey.of(b).groups.size
+  require is_permutation(Survey.of(a).groups[in_a].sherds, Survey.of(b).groups[in_b].sherds)
+
+  claim identical(Survey.of(a).groups[in_a].sherds, Survey.of(b).groups[in_b].sherds)
+
+  sherds_go_by_name(a, in_a)
+  sherds_go_by_name(b, in_b)
+  permutation_sorted(
+    Survey.of(a).groups[in_a].sherds,
+    Survey.of(b).groups[in_b].sherds,
+    (p, q) => p.name < q.name,
+  )
+}
+
 fn by_name(take rows: List<Row>) -> List<Row> {
   claim is_permutation(result, old rows)
 

@@ -33,3 +33,33 @@ proof fn one_order_by_name(a: Sheet, b: Sheet, is_kept: fn(Row) -> Bool) {
   permutation_distinct(x, y, row => row.sample.name)
   permutation_sorted(x, y, (p, q) => p.sample.name < q.sample.name)
 }
+
+proof fn picking_keeps_order(key: Text, rows: [Row]) {
+  require rows.strictly_sorted((a, b) => a.sample.name < b.sample.name)
+
+  claim sherds_with(key, rows).strictly_sorted((a, b) => a.name < b.name)
+
+  spec picked = rows.filter(row => row.origin_key == key)
+  prove picked.strictly_sorted((a, b) => a.sample.name < b.sample.name)
+}
+
+proof fn sherds_go_by_name(sheet: Sheet, index: Int) {
+  require 0 <= index < Survey.of(sheet).groups.size
+
+  spec group = Survey.of(sheet).groups[index]
+  claim group.sherds.strictly_sorted((a, b) => a.name < b.name)
+
+  spec rows = sheet.rows.filter(row => not is_unknown(row))
+  prove rows.all_distinct(row => row.sample.name)
+  names_rise(rows)
+  picking_keeps_order(group.key, by_name(rows))
+}
+
+proof fn names_rise(rows: List<Row>) {
+  require rows.all_distinct(row => row.sample.name)
+
+  claim by_name(rows).strictly_sorted((a, b) => a.sample.name < b.sample.name)
+
+  permutation_distinct(by_name(rows), rows, row => row.sample.name)
+  prove by_name(rows).sorted((a, b) => a.sample.name < b.sample.name)
+}
