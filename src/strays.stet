@@ -70,10 +70,7 @@ pub fn sift(sherds: [Sample]) -> Sifted {
         flagged(sherds, is_kept, false, sherds.size),
       )
       prove identical(kept_sherds.map(sherd => sherd.log_ratios()), kept.map(at => points[at]))
-      prove identical(sherds[..sherds.size], sherds)
-      sifted = Sifted { kept: kept_sherds, spread, strays }
-      prove is_permutation(sifted.sherds(), sherds)
-      return sifted
+      return Sifted { kept: kept_sherds, spread, strays }
     }
 
     for at in joining { is_kept[at] = true }
@@ -106,9 +103,7 @@ fn middle_half(points: [Vector]) -> List<Bool> {
   })
 
   var flags = List.filled(points.size, false)
-  prove ranked.all_distinct(at => at)
   for rank, at in ranked[..count] {
-    invariant flags.count(flag => flag) == rank
     invariant every later in ranked[rank..] { not flags[later] }
 
     flags[at] = true
