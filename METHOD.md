@@ -64,3 +64,7 @@ hide each other, so the check starts from the workshop's middle:
    all that are within that limit, at once. Repeat this step until none joins.
 
 Those left are strays, and their distances and limit are those of the last round.
+
+The limit supposes that a workshop's sherds are all equally noisy. In simulated workshops of 15 to 100
+sherds and 10 or 30 elements, under 1 true sherd in 100 was then called a stray. When the noise differed
+by about 30% from sherd to sherd, it was 3 to 15 in 100.

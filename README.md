@@ -69,7 +69,8 @@ the workshop, even one with too few to measure. Names are sorted, and are joined
 A mislabeled or mistyped sherd can cause false matches. So each workshop of four or more sherds is
 checked, starting from its middle, and a sherd that stays beyond the 99% limit of the ones that are
 kept is a *stray*. [METHOD.md](METHOD.md#strays) gives the steps. **The check has limits:**
-- It calls a few true sherds in 100 strays.
+- It calls a few true sherds in 100 strays. It calls more if some of a large workshop's sherds are much
+  noisier than others.
 - It may miss a stray of similar clay.
 - It needs more than half of a workshop to be right.
 
