@@ -74,10 +74,10 @@ kept is a *stray*. [METHOD.md](METHOD.md#strays) gives the steps. **The check ha
 - It may miss a stray of similar clay.
 - It needs more than half of a workshop to be right.
 
-**By default, strays still count.** Making the picture or `--distances` then writes a warning to standard
-error, and exits with 0. The picture labels each stray, and lists it under the plot with its workshop,
-distance, limit, likely workshops and substituted elements. A fragment that matches a workshop with
-strays is told so in the list of fragments.
+**By default, strays still count.** Making the picture or `--distances` then writes a warning to
+standard error, and exits with 0. The picture marks each stray, and labels it unless the plot is too
+crowded. A list under the plot gives its workshop, distance, limit, likely workshops and substituted
+elements. A fragment that matches a workshop with strays is told so in the list of fragments.
 
 `--set-aside` makes the picture or `--distances` treat every stray as a fragment, just as if its
 workshop cell were blank, and gives no warning. The picture says at the top how many were set aside, and
