@@ -2,11 +2,10 @@
 
 ## Open questions about the spec
 
-- Should every stray have a label even if labels would then overlap? For now strays are labeled before
-  any fragment, but one that finds no room is left out and counted, like any other label. It's still
-  marked and listed.
-- Should `--strays` refuse a file whose sherds can't give two axes, as the picture and `--distances`
-  do? For now it doesn't, since it uses no axes, and other workshops mustn't affect what it finds.
+- How should `--why` and the picture's list give a reading below the detection limit? Rule 5 forbids a
+  bare number, so for now it's written as in the file, such as `<2.3`. In a workshop's range it ranks as
+  its stand-in, 0.65 times the limit, and just below a measured reading that equals that. So sherds with
+  3, 4 and `<20` run from 3 to `<20`, and those with 3, 4 and `<5` run from 3 to 4.
 
 ## Rules that must always hold
 
@@ -29,6 +28,9 @@
 11. Which sherds are strays depends only on their own workshop's sherds, and never on fragments, other
     workshops or the order of rows.
 12. No sherd is set aside unless I ask, and no stray counts without my being told.
+13. No other element, changed alone, would bring a fragment's distance lower than the odd element that's
+    named, ties apart.
+14. What remains is never more than the distance, and never makes a fragment a match.
 
 ## Other rules
 
@@ -48,6 +50,12 @@
   There's none with `--strays`, or if the run is refused.
 - A workshop is spelled as its first sherd by name spells it. With `--set-aside` that's its first kept
   sherd, except in `--strays`.
+- The odd element is the first by name of those that leave within 0.000000001 of the lowest distance.
+  Its reading may lie inside the workshop's range, since distances go by ratios.
+- A workshop's range is of the sherds that its distances come from, so it includes strays unless they're
+  set aside.
+- A reading is given back exactly if it has up to 15 significant digits and is at least 1e-307. Any other
+  may be given as the nearest number that the program can hold.
 - A workshop's limit takes in about 95 in 100 of its pots, so about 1 true member in 20 is left
   unassigned.
 - A workshop with fewer than about three sherds for each element is still measured, with the shortfall
@@ -55,8 +63,9 @@
 - The verdict is reached before rounding, so a distance and its limit can both print as 5.74 and not
   match.
 - The plot's range ignores fragments. One that falls outside it is pinned to the edge.
-- The picture and `--distances` are refused if there are fewer than three known sherds, or they vary in
-  only one direction. Sherds that are set aside don't count toward that.
+- The picture, `--distances` and `--why` are refused if there are fewer than three known sherds, or they
+  vary in only one direction. Sherds that are set aside don't count toward that. `--strays` uses no axes,
+  so it still answers.
 - On each axis, the element that weighs most points right or up. In a tie, the first by name does.
 - If two directions vary equally, the axes are one of the many pairs that fit as well. It's the same
   pair for any order of rows or columns, but renaming samples or elements may turn the picture.
@@ -67,8 +76,8 @@
   as a multiple of each workshop's limit.
 - The arrows share one stretch, which is chosen to fit the plot, so the ticks don't measure them.
 - Long names and findings are wrapped, and never cut short. A label that doesn't fit gives just its
-  name, or else is left out and counted under the plot. The lists have every fragment and stray.
-  Colors repeat after eight workshops.
+  name, or else is left out and counted under the plot. So may a stray's be, though strays are
+  labeled before fragments. The lists have every fragment and stray. Colors repeat after eight workshops.
 - A `|` in an element's own name is written as it is in the tables, where it looks like two names. So
   is one in a workshop's name, under `likely`.
 - An `--out` file that can't be read may hold readings, so it's left alone, and the exit code is 3.
