@@ -27,6 +27,15 @@ pub fn difference(a: [F64], b: [F64]) -> Vector {
   List.filled_by(a.size, i => a[i] - b[i])
 }
 
+pub fn length(vector: [F64]) -> F64 { math.dot(vector, vector).sqrt() }
+
+// The length that's left once the part along a unit vector is taken away. Subtracting the squares
+// of the two lengths would be quicker, but would lose a short result to rounding.
+pub fn length_across(vector: [F64], unit: [F64]) -> F64 {
+  along = math.dot(vector, unit)
+  math.sum_of_pairs(vector, unit, (part, step) => (part - along * step).powi(2)).sqrt()
+}
+
 pub fn centroid(points: [Vector]) -> Vector {
   require points.size > 0
 

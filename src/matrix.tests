@@ -28,5 +28,8 @@ test "a Cholesky factor and a solution, worked by hand" {
   expect solve_lower(lower, [2.0, 8.0, 11.0]) == [1.0, 2.0, 3.0]
 }
 
+expect length_across([3.0, 4.0, 12.0], [0.0, 0.0, 1.0]) == 5.0
+expect length_across([1e5, 1e-5], [1.0, 0.0]).is_near(1e-5, 1e-15)
+
 expect median([9.0, 1.0, 2.0]) == 2.0
 expect median([9.0, 1.0, 4.0, 2.0]) == 3.0

@@ -1,5 +1,4 @@
 // How a workshop's sherds vary in all their log ratios, and how far a fragment lies from them.
-import math
 import ./f_distribution
 import ./matrix { Matrix, Vector }
 
@@ -49,9 +48,31 @@ fn degrees_of_freedom(sherds: Int, ratios: Int) -> Int {
 
 // The Mahalanobis distance: how many of the workshop's standard deviations away the point is.
 pub fn Spread.distance(self, point: [F64]) -> F64 {
-  offset = over_last(matrix.difference(point, @center))
-  standardized = matrix.solve_lower(@covariance_root, offset)
-  math.dot(standardized, standardized).sqrt()
+  matrix.length(@standardized(matrix.difference(point, @center)))
+}
+
+// The same offset, in coordinates where the distance is the ordinary length.
+fn Spread.standardized(self, offset: [F64]) -> Vector {
+  matrix.solve_lower(@covariance_root, over_last(offset))
+}
+
+// For each element, the unit vector along which more of it moves a standardized offset.
+pub fn Spread.element_directions(self) -> Matrix {
+  List.filled_by(@center.size, element => {
+    step = @standardized(List.filled_by(@center.size, i => if i == element { 1.0 } else { 0.0 }))
+    length = matrix.length(step)
+    step.map(part => part / length)
+  })
+}
+
+// For each element, the lowest distance that the point can be given by changing that one alone.
+// `directions` are the `element_directions`, which are too slow to work out for every point.
+pub fn Spread.remaining_distances(self, point: [F64], directions: Matrix) -> Vector {
+  offset = @standardized(matrix.difference(point, @center))
+  unchanged = matrix.length(offset)
+
+  // One choice is to leave the element as it is, which rounding could otherwise make seem better.
+  directions.map(direction => min(matrix.length_across(offset, direction), unchanged))
 }
 
 // A few sherds seem not to vary at all in most directions. So the degrees of freedom that they

@@ -76,4 +76,44 @@ test "identical sherds accept only what's within a few percent of them" {
   expect spread.distance(centered([1.2, 2.0, 3.0])) > spread.limit
 }
 
+fn with_more(point: [F64], element: Int, change: F64) -> Vector {
+  var logs = copy point
+  logs[element] += change
+  centered(logs)
+}
+
+// The distance has just one dip as an element changes, so this closes in on it by thirds.
+fn lowest_by_search(spread: Spread, point: [F64], element: Int) -> F64 {
+  var low = -100.0, high = 100.0
+  for _ in 0..100 {
+    (left, right) = (low + (high - low) / 3.0, high - (high - low) / 3.0)
+    is_left_lower = spread.distance(with_more(point, element, left))
+      < spread.distance(with_more(point, element, right))
+    if is_left_lower { high = right } else { low = left }
+  }
+
+  spread.distance(with_more(point, element, low))
+}
+
+test "what remains is the lowest distance that a search over that element finds" (seed: u32) {
+  var rng = random.new(seed)
+  elements = 3 + rng.below(6)
+  clay = Clay.draw(edit rng, elements)
+  spread = spread_of(List.filled_by(3 + rng.below(30), _ => clay.pot(edit rng)))
+  point = with_more(clay.pot(edit rng), rng.below(elements), 3.0 * rng.normal())
+  remaining = spread.remaining_distances(point, spread.element_directions())
+  expect remaining.size == elements
+  for element, distance in remaining {
+    expect distance.is_near(lowest_by_search(spread, point, element), 1e-9)
+  }
+}
+
+test "nothing remains of even the wildest slip in one element" {
+  center = centered([1.0, 2.0, 3.0, 4.0])
+  spread = spread_of([center, center, center])
+  element = each(0..4)
+  point = with_more(center, element, each(-700.0, 0.0, 700.0))
+  expect spread.remaining_distances(point, spread.element_directions())[element] < 1e-10
+}
+
 expect Spread.fit([[1.0, -1.0, 0.0], [-1.0, 1.0, 0.0]]) is none
