@@ -39,6 +39,32 @@ pub fn Reading.log_amount(self) -> F64 {
   }
 }
 
+// In the file's units, with no exponent. A detection limit keeps its "<".
+pub fn Reading.written(self) -> Text {
+  match self {
+    :measured(amount) => amount.without_exponent()
+    :below_limit(limit) => "<{limit.without_exponent()}"
+  }
+}
+
+// Orders readings by the amounts that distances use. In a tie, a substituted one is the lower.
+fn Reading.rank(self) -> (F64, Bool) {
+  match self {
+    :measured(amount) => (amount, true)
+    :below_limit(limit) => (substituted_share * limit, false)
+  }
+}
+
+pub data Range { lowest: Reading, highest: Reading }
+
+pub fn Range.of(readings: [Reading]) -> Range {
+  require readings.size > 0
+
+  lowest = readings.min_by(reading => reading.rank()) else panic("there's a reading")
+  highest = readings.max_by(reading => reading.rank()) else panic("there's a reading")
+  Range { lowest, highest }
+}
+
 expect Reading.parse("12.5") == :measured(12.5)
 expect Reading.parse(each("<0.4", "< 0.4", "<4e-1")) == :below_limit(0.4)
 expect Reading.parse(each("", "0", "-1", "<", "<0", "<<1", ">5", "n.d.", "nan", "1e999")) is none
