@@ -10,6 +10,7 @@ import ./sheet { BadLine }
 import ./stray_table
 import ./study { Study }
 import ./survey { Survey }
+import ./why_table
 
 // Nothing is saved to a path unless it has just been checked, and no file is changed in any other
 // way.
@@ -28,8 +29,11 @@ data Options {
   out: cli.File?,   // save to this file instead of printing
   distances: Bool,  // make a CSV table of every distance instead of the SVG picture
   strays: Bool,     // make a CSV table of the sherds that don't fit their workshops instead
-  set_aside: Bool,  // treat those stray sherds as fragments in the picture or the distances
-} where not (distances and strays), "--strays and --distances can't be used together"
+  why: Bool,        // make a CSV table of the element that most keeps a fragment from matching
+  set_aside: Bool,  // treat stray sherds as fragments in the picture, --distances or --why
+}
+  where not (distances and strays), "--strays and --distances can't be used together",
+    not (why and (distances or strays)), "--why can't be used with --distances or --strays"
 
 Options is cli.Cli { file as "FILE", out as "-o --out OUT" }
 
@@ -111,7 +115,14 @@ fn make_output(options: Options, readings: Str) -> Output {
     Study.of(Survey.parse(readings))
   }
 
-  text = if options.distances { distances.render(study) } else { picture.render(study) }
+  text = if options.distances {
+    distances.render(study)
+  } else if options.why {
+    why_table.render(study)
+  } else {
+    picture.render(study)
+  }
+
   Output { text, counted_strays: study.counted_strays().size }
 }
 

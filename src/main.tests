@@ -3,7 +3,7 @@ import file_details
 import server/scenarios {
   CommandResult, main_host, read_file, read_file_bytes, run_command, write_file,
 }
-import ./samples { one_stray, row_like, three_strays, valley }
+import ./samples { bay_and_ridge, one_stray, row_like, three_strays, valley }
 
 fn with_tool(scene: fn()) {
   scenarios.run(main, autostart: false, files: [("in.csv", valley)], scene)
@@ -278,7 +278,7 @@ test "a stray still counts in the distances, with a warning" with scenarios {
 }
 
 test "a picture or a table with strays has one warning, and a refusal has none" with scenarios {
-  options = each("", "--distances")
+  options = each("", "--distances", "--why")
   with_tool(() => {
     expect run_command("{options} -o out", input: three_strays)
       == CommandResult { stderr: warning("3 stray sherds still count") }
@@ -309,7 +309,8 @@ test "--set-aside measures a stray as a fragment, with no warning" with scenario
 }
 
 test "--set-aside makes no difference to --strays, or if there are none" with scenarios {
-  (options, input) = each(("--strays", three_strays), ("", valley), ("--distances", valley))
+  (options, input) =
+    each(("--strays", three_strays), ("", valley), ("--distances", valley), ("--why", valley))
   with_tool(() => {
     expect run_command("--set-aside {options}", input: input) == run_command(options, input: input)
   })
@@ -321,5 +322,62 @@ test "--set-aside is refused if the sherds that are left give no axes" with scen
     expect run_command("", input: input).exit_code == 0
     expect run_command("--set-aside", input: input)
       == refusal(1, "the samples of known origin vary in fewer than two directions")
+  })
+}
+
+const why_header = "fragment,workshop,distance,limit,element,reading,lowest,highest,remaining\n"
+
+test "--why prints or saves its table, but never over readings" with scenarios {
+  input = bay_and_ridge + "tile,,9.5,3.1,8.8,40\n"
+  table = why_header + """
+    jug,Ridge,7.14,4.58,Cs,4,2.4,3,4.61
+    lamp,Bay,8.51,4.58,Cs,2.7,3.6,4.4,5.34
+    tile,Bay,15.42,4.58,Cs,8.8,3.6,4.4,11.41
+    tile,Ridge,20.17,4.58,Cs,8.8,2.4,3,14.37
+
+    """
+  with_tool(() => {
+    expect run_command("--why", input: input) == CommandResult { stdout: table }
+    expect run_command("in.csv --why -o out") == CommandResult {}
+    expect run_command("--why -o out", input: input) == CommandResult {}
+    expect read_file("out") == table
+    expect run_command("--why -o in.csv", input: input)
+      == refusal(2, "--out would overwrite the readings")
+  })
+}
+
+test "--why with another table is refused" with scenarios {
+  with_tool(() => {
+    result = run_command("--why {each("--distances", "--strays")}", input: bay_and_ridge)
+    expect result.exit_code == 2 and result.stdout == ""
+    expect result.stderr.contains("--why can't be used with --distances or --strays")
+  })
+}
+
+test "--why refuses the readings that --distances does" with scenarios {
+  input = each("", "sample,workshop,Al,Ca,Fe\na,Bay,1,2,3", bay_and_ridge + "cup,,1,2,3,n.d.")
+  with_tool(() => {
+    result = run_command("--why", input: input)
+    expect result.exit_code == 1 and result == run_command("--distances", input: input)
+  })
+}
+
+test "in --why, a stray counts with a warning, unless it's set aside" with scenarios {
+  input = bay_and("Ridge") + "B5,Bay,8.4,4.5,4.1,8.6\nvase,,8.3,4.5,8.0,84\n"
+  with_tool(() => {
+    expect run_command("--why", input: input) == CommandResult {
+      stdout: why_header + "vase,Ridge,14.07,4.58,Cs,8,2.4,3,4.61\n",
+      stderr: warning("1 stray sherd still counts"),
+    }
+
+    expect run_command("--why --set-aside", input: input) == CommandResult {
+      stdout: why_header + """
+        B5,Bay,26.40,4.58,Ni,8.6,78,92,0.27
+        B5,Ridge,31.66,4.58,Ni,8.6,118,140,6.44
+        vase,Bay,9.53,4.58,Cs,8,3.6,4.4,0.09
+        vase,Ridge,14.07,4.58,Cs,8,2.4,3,4.61
+
+        """,
+    }
   })
 }

@@ -1,4 +1,4 @@
-// The whole analysis of a survey, which the picture and the table of distances both show.
+// The whole analysis of a survey, which the picture, --distances and --why all show.
 import ./atlas { Atlas, Workshop }
 import ./finding { Finding }
 import ./screening { Screening }

@@ -1,0 +1,49 @@
+import ./samples { bay_and_ridge, study_of, valley }
+
+fn lines_of(text: Str) -> List<Text> { render(study_of(text)).lines()[1..].map(line => copy line) }
+
+test "a slipped decimal point leaves little, and a workshop that isn't measured has no rows" {
+  added = """
+    cup,,8.3,45.0,4.0,84
+    lid,,8.5,6.0,2.7,1.2e3
+    pot,,8.2,4.5,4.10e-3,83
+    Q1,Quay,9.1,3.0,7.5,45
+    Q2,Quay,9.3,3.2,8.1,41
+    """
+  expect lines_of(bay_and_ridge.cut_text("jug").0 + added) == [
+    "cup,Ridge,28.53,4.58,Fe,45,5.7,6.2,6.76",
+    "cup,Bay,33.81,4.58,Fe,45,4.3,4.7,0.14",
+    "lid,Ridge,26.86,4.58,Ni,1200,118,140,0.07",
+    "lid,Bay,30.92,4.58,Ni,1200,78,92,7.40",
+    "pot,Ridge,72.38,4.58,Cs,0.0041,2.4,3,4.56",
+    "pot,Bay,95.85,4.58,Cs,0.0041,3.6,4.4,0.09",
+  ]
+}
+
+test "a tie goes to the first element by name" {
+  text = """
+    sample,workshop,Ni,Cr,Al,Fe,K
+    A1,Ash,100,110,8,4.4,2.1
+    A2,Ash,110,100,8,4.4,2.1
+    A3,Ash,104,104,8.9,4.1,2.4
+    bowl,,210,210,8.3,4.3,2.2
+    """
+  expect lines_of(text) == ["bowl,Ash,13.29,5.08,Cr,210,100,110,10.21"]
+}
+
+test "a fragment that matches every workshop has no rows" {
+  expect lines_of(bay_and_ridge.cut_text("R1").0 + "jug,,8.3,4.5,4.0,84").is_empty()
+}
+
+test "a lookalike has a row" {
+  expect lines_of(valley).any(line => {
+    line.starts_with("F5 amphora toe,Harbour,") and line.ends_with(",Ti,0.738,0.404,0.524,7.74")
+  })
+}
+
+test "a detection limit is never passed off as a measured reading" {
+  text = bay_and_ridge.replace("6.2,2.4", "6.2,<3.50") + "cup,,8.3,4.5,<0.20,84"
+  rows = csv.rows(render(study_of(text)), ',').filter(row => row[0] == "cup")
+  expect rows.map(row => "{row[1]}: {row[4..8].join(" ")}")
+    == ["Ridge: Cs <0.2 <3.5 3", "Bay: Cs <0.2 3.6 4.4"]
+}
