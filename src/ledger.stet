@@ -7,6 +7,7 @@ import ./fragments { Place }
 import ./frame { Frame, Pixel }
 import ./lettering
 import ./marks { Section, muted }
+import ./profile { Profile }
 import ./study { Study }
 
 const heading_height = 46.0
@@ -23,10 +24,11 @@ const farthest_shown = 16.0
 
 pub fn draw(study: Study, view: Frame, top: F64) -> Section {
   if study.findings.is_empty() { return Section { drawn: "", bottom: top } }
+  profiles = study.atlas.workshops.map(workshop => Profile.of(workshop))
   rows_top = top + heading_height
   var rows = List<Html>(), bottom = rows_top
   for finding in study.findings {
-    row = draw_row(study, finding, view, bottom)
+    row = draw_row(study, finding, profiles, view, bottom)
     rows.push(row.drawn)
     bottom = row.bottom
   }
@@ -69,10 +71,18 @@ fn draw_heading(rows_top: F64, bottom: F64) -> Html {
     """
 }
 
-fn draw_row(study: Study, finding: Finding, view: Frame, top: F64) -> Section {
+fn draw_row(
+  study: Study,
+  finding: Finding,
+  profiles: [Profile?],
+  view: Frame,
+  top: F64,
+) -> Section {
   summary = "{finding.sample.name}: {fragments.conclusion(study, finding)}"
-  details =
-    nearest(study, finding) + fragments.remarks(study, finding, view) + caution(study, finding)
+  details = nearest(study, finding)
+    + fragments.remarks(study, finding, view)
+    + caution(study, finding)
+    + hint(study, finding, profiles)
   entry = draw_entry(summary, details, top, strip_left - 20.0, pixel => {
     fragments.symbol(finding, Place { pixel, is_pinned: false })
   })
@@ -115,6 +125,19 @@ fn caution(study: Study, finding: Finding) -> Text {
   }
 
   words
+}
+
+// A further line, with an unassigned fragment's odd element for its nearest workshop. It's empty
+// for any other fragment, or if no workshop is measured.
+fn hint(study: Study, finding: Finding, profiles: [Profile?]) -> Text {
+  if not finding.workshops(:likely).is_empty() { return "" }
+  comparison = finding.comparisons.first() else return ""
+  profile = profiles[comparison.workshop] else panic("only measured workshops are compared")
+  odd = profile.odd_element(finding.sample)
+  name = study.atlas.workshops[comparison.workshop].name
+  "\nmost at odds: {study.elements[odd.element]} {odd.reading.written()} "
+    + "({name} has {odd.range.lowest.written()} to {odd.range.highest.written()}), "
+    + "{odd.remaining.to_fixed(2)} remains"
 }
 
 fn nearest(study: Study, finding: Finding) -> Text {

@@ -1,5 +1,5 @@
 import ./axes { NoAxes }
-import ./samples { one_stray, row_like, study_of, three_strays, valley }
+import ./samples { bay_and_ridge, one_stray, row_like, study_of, three_strays, valley }
 
 fn picture_of(text: Str) -> Text { render(study_of(text)) }
 
@@ -132,9 +132,31 @@ test "the list gives each fragment's finding, and its distance from every worksh
   expect not picture_of(valley.lines()[..58].join("\n")).contains("ledger")
 }
 
+test "just the unassigned fragments' entries give an odd element, and the plot gives none" {
+  picture = picture_of(valley)
+  entries = layer(picture, "ledger").split_text(">F")[2..]
+  hinted = entries.filter(entry => entry.contains("most at odds"))
+  expect hinted.map(entry => entry[..1]) == ["5", "6", "7", "8"]
+  expect hinted[0].contains(">most at odds: Ti 0.738 (Harbour has 0.404 to 0.524), 7.74 remains<")
+  expect picture.count("most at odds") == 4
+}
+
+test "a fragment stays unassigned, however little remains" {
+  listing = layer(picture_of(bay_and_ridge + "pot,,8.3,4.5,4.0,8.4"), "ledger")
+  expect listing.contains(">pot: unassigned<")
+  expect listing.contains(">most at odds: Ni 8.4 (Bay has 78 to 92), 0.15 remains<")
+}
+
+test "the list never passes off a detection limit as a measured reading" {
+  text = bay_and_ridge.replace("6.2,2.4", "6.2,<3.5") + "cup,,8.5,6.0,<0.2,128"
+  expect layer(picture_of(text), "ledger")
+    .contains(">most at odds: Cs &lt;0.2 (Ridge has &lt;3.5 to 3), ")
+}
+
 test "with no workshop to measure, fragments are listed as unassigned" {
   picture = picture_of("sample,workshop,A,B,C\na,X,1,2,3\nb,Y,3,1,2\nc,Z,2,3,1\nf,,1,2,3")
   expect picture.contains(">f: unassigned<") and picture.contains("No workshop has enough sherds")
+  expect not picture.contains("most at odds")
 }
 
 // With so few choices, samples often coincide, line up or leave an element constant.
@@ -244,6 +266,7 @@ test "however long the names are, the page prints each finding and note whole" (
     }
   }
 
+  expect listing.contains(unspaced("Ti 0.738 ({padding}Twin has 0.423 to 0.521), 8.33 remains"))
   notes = printed(layer(picture, "key"))
   expect notes.contains(unspaced("({padding}Cs)")) and notes.contains(unspaced("{padding}Annex"))
   expect not picture.contains("…")
