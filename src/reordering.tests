@@ -9,15 +9,20 @@ import ./screening { Screening }
 import ./stray_table
 import ./study { Study }
 import ./survey { Survey }
+import ./why_table
 
-// The table of strays, and then the picture and the distances, or the reason why there's neither.
-// Those two come with the strays counted, and again with them set aside.
+// The table of strays, and then what's shown of the study, or the reason why there's no study.
+// That comes with the strays counted, and again with them set aside.
 fn outputs_of(text: Str) -> List<Text> {
   strays = stray_table.render(Screening.of(Survey.parse(text)))
   study = study_of(text) catch NoAxes(reason) { return [strays, reason.message] }
-  outputs: List<Text> = [strays, picture.render(study), distances.render(study)]
+  outputs = [strays] + shown(study)
   aside = Study.setting_aside(text) catch NoAxes(reason) { return outputs + [reason.message] }
-  outputs + [picture.render(aside), distances.render(aside)]
+  outputs + shown(aside)
+}
+
+fn shown(study: Study) -> List<Text> {
+  [picture.render(study), distances.render(study), why_table.render(study)]
 }
 
 // Shuffles the samples' rows and the elements' columns.
@@ -66,7 +71,7 @@ const twins = """
 test "reordering the rows and the elements' columns changes nothing" (seed: u32) {
   text = each(valley, tied_axes, tied_loadings, twins, three_strays)
   outputs = outputs_of(text)
-  expect outputs.size == 5 and outputs_of(shuffled(text, seed)) == outputs
+  expect outputs.size == 7 and outputs_of(shuffled(text, seed)) == outputs
 }
 
 test "axes that tie are still at right angles, and keep the distances between sherds" {

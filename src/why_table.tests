@@ -1,3 +1,5 @@
+import ./axes { NoAxes }
+import ./distances
 import ./samples { bay_and_ridge, study_of, valley }
 
 fn lines_of(text: Str) -> List<Text> { render(study_of(text)).lines()[1..].map(line => copy line) }
@@ -46,4 +48,38 @@ test "a detection limit is never passed off as a measured reading" {
   rows = csv.rows(render(study_of(text)), ',').filter(row => row[0] == "cup")
   expect rows.map(row => "{row[1]}: {row[4..8].join(" ")}")
     == ["Ridge: Cs <0.2 <3.5 3", "Bay: Cs <0.2 3.6 4.4"]
+}
+
+// With so few choices, samples often coincide, elements often tie, and distances can be huge.
+table OddCell | text: Str {
+  one         | "1"
+  two         | "2"
+  nearly_one  | "1.00001"
+  below       | "<1"
+  huge        | "1e308"
+  tiny        | "<5e-324"
+}
+
+table Origin | text: Str {
+  first      | "A"
+  second     | "B"
+  unknown    | ""
+}
+
+fn number_in(cell: Str) -> F64 { cell.to_float() else panic("{cell} isn't a number") }
+
+test "with odd readings too, each mismatch has a row, and no more remains than its distance" (
+  samples: List<(Origin, [OddCell; 4])>,
+) {
+  var text = "sample,workshop,W,X,Y,Z\n"
+  for index, (origin, cells) in samples {
+    text.add("s{index},{origin.text},{cells.map(cell => cell.text).join(",")}\n")
+  }
+
+  study = study_of(text) catch NoAxes(_) { return }
+  rows = csv.rows(render(study), ',')[1..]
+  mismatches =
+    csv.rows(distances.render(study), ',').filter(row => row[4] == "no" or row[4] == "lookalike")
+  expect rows.map(row => copy row[..4]) == mismatches.map(row => copy row[..4])
+  for row in rows { expect 0.0 <= number_in(row[8]) <= number_in(row[2]) }
 }

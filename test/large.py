@@ -28,6 +28,11 @@ matches = [row for row in rows if row[4] == "likely"]
 assert all(fragment.startswith(workshop + "-") for fragment, workshop, *_ in matches)
 assert 0.92 < len(matches) / (WORKSHOPS * FRAGMENTS) < 0.98
 
+table = subprocess.check_output([program, "large.csv", "--why"], text=True, timeout=60)
+why_rows = [line.split(",") for line in table.splitlines()[1:]]
+assert [row[:4] for row in why_rows] == [row[:4] for row in rows if row[4] != "likely"]
+assert all(float(row[8]) <= float(row[2]) for row in why_rows)
+
 # Every sherd is true, so only a few in 100 may be called strays.
 table = subprocess.check_output([program, "large.csv", "--strays"], text=True, timeout=60)
 strays = len(table.splitlines()) - 1

@@ -22,8 +22,12 @@ def dot(a, b):
     return sum(x * y for x, y in zip(a, b))
 
 
+def amount_in(cell):
+    return 0.65 * float(cell[1:]) if cell[0] == "<" else float(cell)
+
+
 def log_ratios(cells):
-    logs = [math.log(0.65 * float(c[1:]) if c[0] == "<" else float(c)) for c in cells]
+    logs = [math.log(amount_in(cell)) for cell in cells]
     return [x - sum(logs) / len(logs) for x in logs]
 
 
@@ -65,14 +69,39 @@ def workshop_covariance(sherds):
     ]
 
 
-def mahalanobis(point, sherds):
-    offset = in_helmert_basis([x - sum(column) / len(sherds) for x, column in zip(point, zip(*sherds))])
-    rows = [row + [x] for row, x in zip(workshop_covariance(sherds), offset)]
+def solved(matrix, product):
+    rows = [row + [x] for row, x in zip(matrix, product)]
     for i in range(len(rows)):
         pivot = [x / rows[i][i] for x in rows[i]]
         rows = [[x - row[i] * p for x, p in zip(row, pivot)] for row in rows]
         rows[i] = pivot
-    return math.sqrt(dot(offset, [row[-1] for row in rows]))
+    return [row[-1] for row in rows]
+
+
+def offset_from(point, sherds):
+    return in_helmert_basis([x - sum(column) / len(sherds) for x, column in zip(point, zip(*sherds))])
+
+
+def mahalanobis(point, sherds):
+    offset = offset_from(point, sherds)
+    return math.sqrt(dot(offset, solved(workshop_covariance(sherds), offset)))
+
+
+def remaining_from(sherds):
+    """Returns a function that gives what remains of a point's distance, for each element.
+
+    The squared distance is a parabola in any one reading's logarithm, and this takes its lowest value.
+    """
+    d, covariance = len(sherds[0]), workshop_covariance(sherds)
+    steps = [in_helmert_basis([i == j for j in range(d)]) for i in range(d)]
+    curvatures = [dot(step, solved(covariance, step)) for step in steps]
+
+    def remaining(point):
+        offset = offset_from(point, sherds)
+        slope = solved(covariance, offset)
+        return [math.sqrt(abs(dot(offset, slope) - dot(step, slope) ** 2 / c)) for step, c in zip(steps, curvatures)]
+
+    return remaining
 
 
 @functools.cache
@@ -211,6 +240,23 @@ def check_strays(samples, rows):
         assert row["likely"] == "|".join(w for remoteness, w in ranked if remoteness <= 1), row
 
 
+def check_why(samples, rows, why_rows):
+    """There's a row for each of the distances' mismatches, with the right element and figures."""
+    mismatches = [row for row in rows if row["match"] in ("no", "lookalike")]
+    assert [list(row.values())[:4] for row in why_rows] == [list(row.values())[:4] for row in mismatches]
+    measures = {workshop: remaining_from(sherds) for workshop, sherds in sherds_by_workshop(samples).items()}
+    for row in why_rows:
+        _, cells = samples[row["fragment"]]
+        remaining = measures[row["workshop"]](log_ratios(cells))
+        odd = next(i for i, distance in enumerate(remaining) if distance <= min(remaining) + 1e-9)
+        assert row["element"] == ELEMENTS[odd], (row, remaining)
+        assert abs(float(row["remaining"]) - remaining[odd]) < 0.0051, (row, remaining)
+        assert float(row["remaining"]) <= float(row["distance"]), row
+        column = sorted((c[odd] for w, c in samples.values() if w == row["workshop"]), key=amount_in)
+        written = [c.rstrip("0").rstrip(".") if "." in c else c for c in (cells[odd], column[0], column[-1])]
+        assert [row["reading"], row["lowest"], row["highest"]] == written, (row, written)
+
+
 def corners(polygon):
     return [complex(*map(float, pair.split(","))) for pair in polygon.get("points").split()]
 
@@ -286,6 +332,17 @@ def check_ledger(layers, rows):
     assert nearest == [f"Nearest is {each[0]}" for each in figures.values()]
 
 
+def check_hints(layers, rows, why_rows):
+    """The list gives each unassigned fragment's first row of --why, and no others."""
+    assigned = {row["fragment"] for row in rows if row["match"] == "likely"}
+    nearest = {}
+    for row in why_rows:
+        nearest.setdefault(row["fragment"], row)
+    words = "most at odds: {element} {reading} ({workshop} has {lowest} to {highest}), {remaining} remains"
+    hints = [text.text for text in layers["ledger"].iter(SVG + "text") if "at odds" in text.text]
+    assert hints == [words.format(**row) for fragment, row in nearest.items() if fragment not in assigned]
+
+
 def layers_of(picture):
     return {group.get("id"): group for group in ElementTree.fromstring(picture)}
 
@@ -300,6 +357,9 @@ def check_set_aside(samples):
     check_distances(blanked, rows)
     check_ledger(layers, rows)
     check_rings(blanked, layers, rows)
+    why_rows = list(csv.DictReader(run(samples, "--set-aside", "--why").splitlines()))
+    check_why(blanked, rows, why_rows)
+    check_hints(layers, rows, why_rows)
     assert table == run(blanked, "--distances")
 
 
@@ -310,6 +370,9 @@ def check(samples):
     check_places(samples, layers)
     check_distances(samples, rows)
     check_ledger(layers, rows)
+    why_rows = list(csv.DictReader(run(samples, "--why").splitlines()))
+    check_why(samples, rows, why_rows)
+    check_hints(layers, rows, why_rows)
     check_strays(samples, list(csv.DictReader(run(samples, "--strays").splitlines())))
     assert len(layers.get("stray-marks", [])) == len(strays_in(samples))
     return check_rings(samples, layers, rows)
