@@ -24,7 +24,7 @@ const farthest_shown = 16.0
 
 pub fn draw(study: Study, view: Frame, top: F64) -> Section {
   if study.findings.is_empty() { return Section { drawn: "", bottom: top } }
-  profiles = study.atlas.workshops.map(workshop => Profile.of(workshop))
+  profiles = profile.all_in(study.atlas)
   rows_top = top + heading_height
   var rows = List<Html>(), bottom = rows_top
   for finding in study.findings {
@@ -130,10 +130,14 @@ fn caution(study: Study, finding: Finding) -> Text {
 // A further line, with an unassigned fragment's odd element for its nearest workshop. It's empty
 // for any other fragment, or if no workshop is measured.
 fn hint(study: Study, finding: Finding, profiles: [Profile?]) -> Text {
+  claim (result == "")
+    == (finding.comparisons.is_empty()
+      or any comparison in finding.comparisons { comparison.verdict is :likely })
+
   if not finding.workshops(:likely).is_empty() { return "" }
   comparison = finding.comparisons.first() else return ""
-  profile = profiles[comparison.workshop] else panic("only measured workshops are compared")
-  odd = profile.odd_element(finding.sample)
+  measured = profiles[comparison.workshop] else panic("only measured workshops are compared")
+  odd = measured.odd_element(finding.sample)
   name = study.atlas.workshops[comparison.workshop].name
   "\nmost at odds: {study.elements[odd.element]} {odd.reading.written()} "
     + "({name} has {odd.range.lowest.written()} to {odd.range.highest.written()}), "

@@ -41,6 +41,8 @@ pub fn Reading.log_amount(self) -> F64 {
 
 // In the file's units, with no exponent. A detection limit keeps its "<".
 pub fn Reading.written(self) -> Text {
+  claim if self is :below_limit(_) { result.starts_with("<") }
+
   match self {
     :measured(amount) => amount.without_exponent()
     :below_limit(limit) => "<{limit.without_exponent()}"
@@ -55,10 +57,23 @@ fn Reading.rank(self) -> (F64, Bool) {
   }
 }
 
+spec fn amount_used(reading: Reading) -> F64 {
+  match reading {
+    :measured(amount) => amount
+    :below_limit(limit) => 0.65 * limit
+  }
+}
+
 pub data Range { lowest: Reading, highest: Reading }
 
 pub fn Range.of(readings: [Reading]) -> Range {
   require readings.size > 0
+
+  claim readings.has(result.lowest) and readings.has(result.highest)
+  claim every reading in readings {
+    not (amount_used(reading) < amount_used(result.lowest))
+      and not (amount_used(reading) > amount_used(result.highest))
+  }
 
   lowest = readings.min_by(reading => reading.rank()) else panic("there's a reading")
   highest = readings.max_by(reading => reading.rank()) else panic("there's a reading")

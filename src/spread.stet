@@ -68,6 +68,9 @@ pub fn Spread.element_directions(self) -> Matrix {
 // For each element, the lowest distance that the point can be given by changing that one alone.
 // `directions` are the `element_directions`, which are too slow to work out for every point.
 pub fn Spread.remaining_distances(self, point: [F64], directions: Matrix) -> Vector {
+  claim result.size == directions.size
+  claim every remaining in result { not (remaining > @distance(point)) }
+
   offset = @standardized(matrix.difference(point, @center))
   unchanged = matrix.length(offset)
 
