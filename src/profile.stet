@@ -81,9 +81,5 @@ fn first_of_lowest(distances: [F64]) -> Int {
   }
 
   lowest = distances.min() else panic("there are elements")
-  prove every other in distances {
-    if lowest <= other { lowest + tie <= other + tie }
-  }
-
   distances.find_where(distance => distance <= lowest + tie) else panic("distances are numbers")
 }
