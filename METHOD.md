@@ -51,6 +51,17 @@ The limit is then mostly generous. In noisy simulated clays, workshops of 3 to 1
 to 3 in 100 pots that had ten times too much of one element. With the example's workshops cut to 3
 sherds each, its unrelated tile matched Harbour in 13 of 200 draws, and with 5 sherds, in none.
 
+## The odd element
+
+Multiplying one reading by eᵗ moves H(x − m) by t h, where h is that element's column of H. Write C's
+contrasts as H C Hᵀ = L Lᵀ, and let z = L⁻¹ H(x − m), whose length is the distance. The change moves z
+along the unit vector u in the direction of L⁻¹ h. So the lowest distance that it can give is
+
+    remaining = |z − (z · u) u|
+
+The odd element is the first by name whose `remaining` is within 10⁻⁹ of the lowest. It needn't be the
+one that's farthest from its range, since an element can also be odd for not following the others.
+
 ## Strays
 
 Each workshop of four or more sherds is checked by itself, once, on the file as given. Two strays can

@@ -7,6 +7,7 @@ one only appears to belong.
     stet build -o tmp/clay-biplot
     tmp/clay-biplot examples/valley.csv -o valley.svg    # the picture, for any browser
     tmp/clay-biplot examples/valley.csv --distances      # every distance, as CSV
+    tmp/clay-biplot examples/valley.csv --why            # the odd element in each mismatch, as CSV
     tmp/clay-biplot examples/valley.csv --strays         # sherds that don't fit, as CSV
     tmp/clay-biplot examples/valley.csv --set-aside      # the picture, with those as fragments
 
@@ -56,6 +57,7 @@ workshops as well as large ones.
 - A **black square** marks a stray sherd, which doesn't fit the rest of its workshop.
 - A **hollow** symbol has a substituted reading. Point at any sample to see its name and which one.
 - A list under the plot gives each fragment's finding, and shows its distance from every workshop.
+  An unassigned fragment's entry also gives its [odd element](#the-odd-element) for the nearest one.
 - A line in the key names any workshops that are too small to check for strays.
 
 ## The table
@@ -63,6 +65,27 @@ workshops as well as large ones.
 `--distances` gives a row for each fragment and workshop. Its last two columns name the elements whose
 readings were substituted: `substituted` in the fragment, and `workshop_substituted` in any sherd of
 the workshop, even one with too few to measure. Names are sorted, and are joined with `|`.
+
+## The odd element
+
+For a fragment and a workshop, the *odd element* is the one whose reading, if it alone could be changed
+to anything, would bring the distance lowest. That lowest distance is what *remains*. If little does,
+check that reading for a slipped decimal point. The picture's list says of the example's amphora toe:
+
+    most at odds: Ti 0.738 (Harbour has 0.404 to 0.524), 7.74 remains
+
+**This is only a hint.** Several elements may differ, and temper can dilute them all. Distances go by
+ratios, so a diluted fragment's readings may all be below the workshop's ranges, odd or not. What
+remains never makes a fragment a match, even if it's within the limit.
+
+`--why` makes a table instead of the picture, and can't be used with `--distances` or `--strays`. It has
+a row for each row of `--distances` whose match is `no` or `lookalike`, in the same order and with the
+same first four cells.
+- `element` is the odd element, and `reading` is the fragment's reading of it. Distances within
+  0.000000001 tie, and the first element by name wins.
+- `lowest` and `highest` give its range in that workshop's sherds, and `remaining` is what remains.
+- Readings are in the file's units, unrounded. One below the detection limit keeps its `<`, and ranks
+  in the range as 0.65 times that limit. `--distances` names all the substituted readings behind a row.
 
 ## Stray sherds
 
@@ -74,12 +97,12 @@ kept is a *stray*. [METHOD.md](METHOD.md#strays) gives the steps. **The check ha
 - It may miss a stray of similar clay.
 - It needs more than half of a workshop to be right.
 
-**By default, strays still count.** Making the picture or `--distances` then writes a warning to
-standard error, and exits with 0. The picture marks each stray, and labels it unless the plot is too
+**By default, strays still count.** Making the picture, `--distances` or `--why` then writes a warning
+to standard error, and exits with 0. The picture marks each stray, and labels it unless the plot is too
 crowded. A list under the plot gives its workshop, distance, limit, likely workshops and substituted
 elements. A fragment that matches a workshop with strays is told so in the list of fragments.
 
-`--set-aside` makes the picture or `--distances` treat every stray as a fragment, just as if its
+`--set-aside` makes the picture, `--distances` or `--why` treat every stray as a fragment, just as if its
 workshop cell were blank, and gives no warning. The picture says at the top how many were set aside, and
 its list and tooltips say from which workshops. It makes no difference to `--strays`.
 
@@ -141,13 +164,28 @@ that holds readings.
 - Proved: each sherd is either kept or a stray. A workshop of fewer than four keeps them all, and any
   other keeps more than half. A stray is beyond the 99% limit of the finally kept sherds, and has its
   distance from them. Its likely workshops are just those whose kept sherds it would match.
-- Proved: nothing is set aside without `--set-aside`. Without it, no picture or table of distances is
+- Proved: nothing is set aside without `--set-aside`. Without it, no picture, `--distances` or `--why` is
   printed or saved until the warning has been asked for, with the number of strays, if there are any.
 - Proved: with `--set-aside`, the axes, outlines, distances and findings are those of the same rows
   with just the strays' workshop cells emptied.
 - Only tested: that the right sherds are kept, so that strays are found at all. The strays are compared
   with the Python version's, and ties are tried separately. The order of likely workshops, the warning's
   text and all that the picture says about strays are only tested too.
+
+**The odd element**
+- Proved: of the distances that the program works out for changing each element, none is lower than
+  the odd element's, ties apart, and no earlier element ties.
+- Proved: what remains is never more than the distance. That's because leaving the reading unchanged
+  is counted among the choices, so it says nothing of the arithmetic.
+- Proved: `--why` has a row for just the comparisons that aren't matches, in their order, however little
+  remains. Each has its own distance and limit, and the odd element of its own fragment and workshop.
+  The range's ends are readings of that workshop's sherds, and no sherd's lies outside them.
+- Proved: in `--why`, a substituted reading is given with its `<`. The list has a hint just for a
+  fragment that's unassigned and has a nearest workshop.
+- Proved, under Findings: a match goes by the distance alone, so what remains can't make one.
+- Only tested: that each of those distances really is the lowest that its element can give. They're
+  compared with a search over the reading, and with the Python version's. The order of the elements by
+  name, the digits of a reading and what the list's hint says are only tested too.
 
 **What's shown**
 - Proved: `--distances` has a row for each comparison, nearest first, with its own workshop, distance,
