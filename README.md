@@ -115,27 +115,36 @@ sherd name.
 
 ## What's proved, and what's tested
 
-The proofs cover runs that finish. That the program doesn't crash is only tested, on odd and damaged
-files. No rule depends on a check at run time, apart from the refusals of bad input and of an `-o`
-that holds readings.
+Three gaps apply to all the rules below:
+- **The arithmetic is only tested.** That's the log ratios, the axes, the distances, the limits, the
+  outlines and whether a point is inside one, and that a workshop is measured from all its sherds.
+  Workshops of 3 to 29 sherds, and those in the example, are compared with a separate version of
+  METHOD.md in Python.
+- **The finished picture and tables are only tested.** The proofs are about their parts, such as a row,
+  a symbol or a phrase. They don't show that each part reaches the SVG or CSV text.
+- **That the program doesn't crash is only tested,** on odd and damaged files. The proofs cover runs
+  that finish.
+
+No rule depends on a check at run time, apart from the refusals of bad input and of an `-o` that holds
+readings.
 
 **Reading the file**
-- Proved: each cell becomes the reading of the element that heads its column, and is flagged as
-  substituted just if it begins with `<`. No sample's line is dropped, and no good row is refused.
+- Proved: each cell of a row becomes the reading of the element that heads its column, and is flagged
+  as substituted just if it begins with `<`. The check of a row never refuses a good one.
 - Proved: a row of unknown origin is a fragment, and is in no workshop. Every other row, unless it's
   set aside, is in just one workshop, with the rows that name the same one.
-- Proved: a row whose workshop cell is empty or has a question mark is of unknown origin. No sherd
-  comes from such a line of the file. This relies on Stet's libraries to split lines into cells and to
-  trim the spaces around them.
-- Only tested: splitting the rest of the CSV into cells, which headers are accepted, which spellings
-  count as one workshop, as a marker or as only punctuation, and the value that's substituted.
+- Proved: a line whose workshop cell is empty or has a question mark never becomes a sherd. This
+  relies on Stet's libraries to split lines into cells and to trim the spaces around them.
+- Only tested: that every line is read and split rightly, so that no sample is dropped and no good file
+  is refused. So are the value that's substituted, which headers are accepted, and which spellings
+  count as one workshop, as a marker or as only punctuation.
 
 **Fragments never move the axes, and the order of rows doesn't matter**
 - Proved: files with the same known rows give the same workshops, and the axes, outlines, limits and
   the plot's range are worked out from those alone. The grid, outlines, arrows and sherds are drawn
   the same whatever the fragments are, and no fragment changes another's finding.
-- Proved: the same rows in any order give exactly the same survey, which is all that the picture and
-  the tables are made from. With `--set-aside`, that's only tested.
+- Proved: the same rows in any order give exactly the same workshops and fragments, and the picture and
+  the tables are made from those. With `--set-aside`, that's only tested.
 - Only tested: that reordering the elements' columns changes nothing either. Both kinds of
   reordering are tried on the pictures and the tables, byte for byte, with tied axes, tied loadings,
   identical samples and a workshop that's spelled in two cases.
@@ -149,58 +158,58 @@ that holds readings.
   than it should be, that the grid is square, and the directions of arrows and pinned fragments.
 
 **Findings**
-- Proved: a fragment is compared once with each workshop of three or more sherds, by that workshop's
-  distance and limit, and the nearest comes first.
+- Proved: a fragment is compared once with each workshop of three or more sherds. The nearest comes
+  first, going by the distance as a multiple of each workshop's limit.
 - Proved: it's a likely match for exactly those workshops whose limit its distance is within, so one
   that's beyond every limit stays unassigned. It's a lookalike of exactly those other workshops whose
   outline contains its point.
-- Only tested: all the arithmetic that those proofs take as given, which is the log ratios, the axes,
-  the distances, the limits, the outlines and whether a point is inside one. Workshops of 3 to 29
-  sherds, and those in the example, are compared with a separate version of METHOD.md in Python.
 
 **Strays**
-- Proved: a workshop's strays are found from its own sherds alone, and those come in the same order
-  whatever other rows the file has, and whatever order its rows are in.
+- Proved: a workshop's strays are found from its own sherds alone. Neither the file's other rows nor
+  the order of its rows can change them.
 - Proved: each sherd is either kept or a stray. A workshop of fewer than four keeps them all, and any
   other keeps more than half. A stray is beyond the 99% limit of the finally kept sherds, and has its
   distance from them. Its likely workshops are just those whose kept sherds it would match.
-- Proved: nothing is set aside without `--set-aside`. Without it, no picture, `--distances` or `--why` is
-  printed or saved until the warning has been asked for, with the number of strays, if there are any.
+- Proved: nothing is set aside without `--set-aside`. If strays still count, the step that warns of them
+  is given their number before the picture, `--distances` or `--why` is printed or saved.
 - Proved: with `--set-aside`, the axes, outlines, distances and findings are those of the same rows
   with just the strays' workshop cells emptied.
 - Only tested: that the right sherds are kept, so that strays are found at all. The strays are compared
-  with the Python version's, and ties are tried separately. The order of likely workshops, the warning's
-  text and all that the picture says about strays are only tested too.
+  with the Python version's, and ties are tried separately. The order of likely workshops, the printing
+  of the warning and all that the picture says about strays are only tested too.
 
 **The odd element**
-- Proved: of the distances that the program works out for changing each element, none is lower than
-  the odd element's, ties apart, and no earlier element ties.
+- Proved: the program works out what would remain for each element, and names the one that leaves
+  least. In a tie, it names the first.
 - Proved: what remains is never more than the distance. That's because leaving the reading unchanged
   is counted among the choices, so it says nothing of the arithmetic.
+- Proved: a match goes by the distance alone, so what remains can't make one.
 - Proved: `--why` has a row for just the comparisons that aren't matches, in their order, however little
   remains. Each has its own distance and limit, and the odd element of its own fragment and workshop.
-  The range's ends are readings of that workshop's sherds, and no sherd's lies outside them.
-- Proved: in `--why`, a substituted reading is given with its `<`. The list has a hint just for a
-  fragment that's unassigned and has a nearest workshop.
-- Proved, under Findings: a match goes by the distance alone, so what remains can't make one.
-- Only tested: that each of those distances really is the lowest that its element can give. They're
-  compared with a search over the reading, and with the Python version's. The order of the elements by
-  name, the digits of a reading and what the list's hint says are only tested too.
+- Proved: a range's ends are readings of that workshop's sherds, and no sherd's lies outside them. For
+  this, a reading below a detection limit counts as 0.65 times the limit. In `--why`, it keeps its `<`.
+- Proved: a hint for the picture's list is made just for an unassigned fragment with a nearest workshop.
+- Only tested: that what remains for an element really is the lowest distance that changing it can give.
+  It's compared with a search over the reading, and with the Python version's. That "first" means first
+  by name, the digits of a reading, which of two tied readings ends a range, and what the list's hint
+  says are only tested too.
 
 **What's shown**
 - Proved: `--distances` has a row for each comparison, nearest first, with its own workshop, distance,
-  limit and verdict. The list under the plot words a comparison with its own distance and limit, and
-  calls the first one the nearest.
+  limit and verdict. The "Nearest is" line in the picture's list has the nearest workshop, with its own
+  distance and limit.
 - Proved: each row of `--distances` names just the elements that are substituted in its fragment, and
   just those that are substituted in a sherd of its workshop.
 - Proved: a workshop's rows for `--strays` are one for each stray, with its own distance and limit, or
   one for each sherd if it wasn't checked. Each names just the elements that are substituted in its
-  sherd, and in the kept sherds. The `likely` cell, and sorting and writing the rows, are only tested.
-- Proved: a fragment's symbol is given a ring just if it's a lookalike, and a sample's symbol is
-  asked to be hollow just if it has a substituted reading.
-- Only tested: the SVG and CSV text that those become, that a workshop's substituted elements come
-  once each, the order of such names, that every sample is drawn, the labels and the key, that long
-  findings are printed whole, and that a pinned fragment is never inside an outline.
+  sherd, and in the kept sherds.
+- Proved: the picture's word for a fragment is "unassigned" just if it matches no workshop. A ring is
+  made for it just if it's a lookalike. A hollow symbol is chosen for a sample just if it has a
+  substituted reading.
+- Only tested: **which workshops the picture names after "likely" or "only looks like",** its colors,
+  labels and key, that long findings are printed whole, and that a pinned fragment is never inside an
+  outline. In the tables, so are the `likely` cell and the order of rows in `--strays`, and that
+  substituted elements are named once each, in order.
 
 **Saving**
 - Proved: nothing is saved unless the check for readings at `-o` has just passed, and no file is
