@@ -381,3 +381,78 @@ test "in --why, a stray counts with a warning, unless it's set aside" with scena
     }
   })
 }
+
+// As if from a glaze, the sherds have 10, 100 and 1000 in turn. Each fragment has 100.
+fn valley_with_lead() -> Text {
+  var text = "{valley.lines()[0]},Pb\n"
+  for index, row in valley.lines()[1..] {
+    text.add("{row},{if row.contains(",,") { 100 } else { [10, 100, 1000][index % 3] }}\n")
+  }
+
+  text
+}
+
+test "lead that varies widely in the sherds gives no false matches" with scenarios {
+  with_tool(() => {
+    expect run_command("--distances", input: valley_with_lead()) == CommandResult {
+      stdout: """
+        fragment,workshop,distance,limit,match,substituted,workshop_substituted
+        F1 jug handle,Harbour,2.27,5.94,likely,,
+        F1 jug handle,River Bend,10.80,5.99,no,,
+        F1 jug handle,Red Quarry,14.60,5.95,no,,Cs
+        F1 jug handle,Hill Kilns,16.67,5.96,no,,
+        F2 bowl rim,Hill Kilns,3.38,5.96,likely,,
+        F2 bowl rim,River Bend,13.01,5.99,no,,
+        F2 bowl rim,Harbour,14.65,5.94,no,,
+        F2 bowl rim,Red Quarry,25.84,5.95,no,,Cs
+        F3 lamp,Red Quarry,2.82,5.95,likely,Cs,Cs
+        F3 lamp,Harbour,15.26,5.94,no,Cs,
+        F3 lamp,Hill Kilns,22.02,5.96,no,Cs,
+        F3 lamp,River Bend,28.68,5.99,no,Cs,
+        F4 cup base,River Bend,2.77,5.99,likely,,
+        F4 cup base,Harbour,7.70,5.94,no,,
+        F4 cup base,Hill Kilns,8.25,5.96,no,,
+        F4 cup base,Red Quarry,20.63,5.95,no,,Cs
+        F5 amphora toe,Harbour,10.48,5.94,lookalike,,
+        F5 amphora toe,Red Quarry,16.70,5.95,no,,Cs
+        F5 amphora toe,River Bend,17.52,5.99,no,,
+        F5 amphora toe,Hill Kilns,19.99,5.96,no,,
+        F6 lid,Hill Kilns,10.04,5.96,lookalike,,
+        F6 lid,River Bend,15.52,5.99,lookalike,,
+        F6 lid,Harbour,17.45,5.94,no,,
+        F6 lid,Red Quarry,20.86,5.95,no,,Cs
+        F7 tile,Harbour,7.85,5.94,lookalike,,
+        F7 tile,River Bend,10.87,5.99,no,,
+        F7 tile,Red Quarry,11.06,5.95,no,,Cs
+        F7 tile,Hill Kilns,13.40,5.96,no,,
+        F8 flask,Harbour,24.25,5.94,no,Cs,
+        F8 flask,Red Quarry,25.21,5.95,no,Cs,Cs
+        F8 flask,Hill Kilns,40.22,5.96,no,Cs,
+        F8 flask,River Bend,41.98,5.99,no,Cs,
+
+        """,
+    }
+  })
+}
+
+test "nor does a slipped decimal point in a workshop that's too small to check" with scenarios {
+  input = """
+    sample,workshop,Al,Fe,Ti,Mn,Ni,Cs
+    B1,Bay,8.1,4.4,0.42,88.8,80,3.9
+    B2,Bay,8.4,4.3,0.46,903,92,4.2
+    B3,Bay,7.9,4.6,0.45,829,85,3.6
+    jug,,8.3,4.5,0.44,860,84,4.0
+    tile,,9.5,3.1,0.64,860,40,8.8
+
+    """
+  with_tool(() => {
+    expect run_command("--distances", input: input) == CommandResult {
+      stdout: """
+        fragment,workshop,distance,limit,match,substituted,workshop_substituted
+        jug,Bay,1.07,5.40,likely,,
+        tile,Bay,19.93,5.40,no,,
+
+        """,
+    }
+  })
+}
