@@ -48,6 +48,37 @@ test "a workshop turns away nearly all pots with ten times as much of one elemen
   expect accepted_share(each(3, 6, 20), sherds, F64(10.0).ln()) <= tolerated
 }
 
+// The logarithms of a pot whose elements are steady to within 5%, apart from the first.
+fn glazed_pot(edit rng: random.Rng, elements: Int, wildness: F64) -> Vector {
+  List.filled_by(elements, i => (2.0 * rng.float() - 1.0) * if i == 0 { wildness } else { 0.05 })
+}
+
+test "however widely one element varies, it hides no difference in the others" (seed: u32) {
+  var rng = random.new(seed)
+  (elements, wildness) = (3 + rng.below(10), each(1.0, 3.0, 30.0, 700.0))
+  sherds =
+    List.filled_by(3 + rng.below(30), _ => centered(glazed_pot(edit rng, elements, wildness)))
+  spread = spread_of(sherds)
+
+  // This pot has twice as much of one steady element, and half as much of another.
+  var logs = glazed_pot(edit rng, elements, wildness)
+  logs[1] += F64(2.0).ln()
+  logs[2] -= F64(2.0).ln()
+  expect spread.distance(centered(logs)) > spread.limit
+}
+
+test "a workshop with one widely varying element still accepts 9 in 10 of its own pots" {
+  (elements, sherds) = (each(3, 6, 20), each(3, 5, 12))
+  var rng = random.new(1), accepted = 0
+  for _ in 0..500 {
+    pots = List.filled_by(sherds + 1, _ => centered(glazed_pot(edit rng, elements, 3.0)))
+    spread = spread_of(pots[1..])
+    if spread.distance(pots[0]) <= spread.limit { accepted += 1 }
+  }
+
+  expect accepted >= 450
+}
+
 test "a distance is counted in the workshop's own standard deviations" {
   // Along (1, -1, 0) the variance is 8/7, and along (1, 1, -2) it's 24/7.
   corners: Matrix = [[1.0, -1.0, 0.0], [-1.0, 1.0, 0.0], [1.0, 1.0, -2.0], [-1.0, -1.0, 2.0]]
