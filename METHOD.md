@@ -17,11 +17,19 @@ independently of each other.
    w = (n − 1) / f, which is 1 for a workshop of 3D − 2 sherds or more.
 3. **Independent variances.** A few sherds may agree on an element by chance, so each variance is
    averaged with t, the mean of S's diagonal, which counts as two sherds. The last factor makes up
-   for the variance that taking ratios removes. V is the diagonal matrix of
+   for the variance that taking ratios removes. V is the diagonal matrix of these, or of their
+   ceilings where those are lower:
 
        V[i] = ((n − 1) S[i][i] + 2t) / (n + 1) × D / (D − 1)
 
-4. **The blend.** No reading is trusted to better than 1%, which gives the last term:
+4. **Ceilings.** One widely varying element raises t and every S[i][i], but hardly moves a median.
+   From each sherd's log ratios, subtract the workshop's means. Then subtract from those D differences
+   their own median. U[i] is the sum of the squares of what's left for element i, divided by n − 1, and
+   u is the median of U. For an even count, a median averages the middle two.
+
+       ceiling[i] = 1.5 × ((n − 1) U[i] + 2u) / (n + 1) × D / (D − 1)
+
+5. **The blend.** No reading is trusted to better than 1%, which gives the last term:
 
        C = w S + (1 − w) V + 0.01² I
 
@@ -49,7 +57,8 @@ program's own choice and the 95% is approximate, so another program will give ot
 
 The limit is then mostly generous. In noisy simulated clays, workshops of 3 to 12 sherds accepted up
 to 3 in 100 pots that had ten times too much of one element. With the example's workshops cut to 3
-sherds each, its unrelated tile matched Harbour in 13 of 200 draws, and with 5 sherds, in none.
+sherds each, its unrelated tile matched Harbour in 25 of 2,000 draws, and with 5 sherds, in none.
+But workshops of 3 sherds accepted only 89 to 91 in 100 of their own pots.
 
 ## The odd element
 

@@ -31,6 +31,7 @@
 13. No other element, changed alone, would bring a fragment's distance lower than the odd element that's
     named, ties apart.
 14. What remains is never more than the distance, and never makes a fragment a match.
+15. One widely varying element can't lift any independent variance above its ceiling.
 
 ## Other rules
 
@@ -57,7 +58,7 @@
 - A reading is given back exactly if it has up to 15 significant digits and is at least 1e-307. Any other
   may be given as the nearest number that the program can hold.
 - A workshop's limit takes in about 95 in 100 of its pots, so about 1 true member in 20 is left
-  unassigned.
+  unassigned. For a workshop of three sherds, it's about 1 in 10.
 - A workshop with fewer than about three sherds for each element is still measured, with the shortfall
   made up by assuming that its elements vary independently. Its limit is then approximate.
 - The verdict is reached before rounding, so a distance and its limit can both print as 5.74 and not

@@ -47,6 +47,9 @@ A workshop needs three sherds to be outlined and measured, and about three for e
 measured well. [METHOD.md](METHOD.md) says how distances and limits are worked out, for small
 workshops as well as large ones.
 
+One element may vary widely, as lead from a glaze does, without hiding differences in the others. But
+**most elements must still be steady within a workshop,** or unrelated fragments may match it.
+
 ## The picture
 
 - **Dots** are sherds of known origin, and the axes are the first two principal components of their
@@ -72,7 +75,7 @@ For a fragment and a workshop, the *odd element* is the one whose reading, if it
 to anything, would bring the distance lowest. That lowest distance is what *remains*. If little does,
 check that reading for a slipped decimal point. The picture's list says of the example's amphora toe:
 
-    most at odds: Ti 0.738 (Harbour has 0.404 to 0.524), 7.74 remains
+    most at odds: Ti 0.738 (Harbour has 0.404 to 0.524), 7.75 remains
 
 **This is only a hint.** Several elements may differ, and temper can dilute them all. Distances go by
 ratios, so a diluted fragment's readings may all be below the workshop's ranges, odd or not. What
@@ -163,6 +166,9 @@ readings.
 - Proved: it's a likely match for exactly those workshops whose limit its distance is within, so one
   that's beyond every limit stays unassigned. It's a lookalike of exactly those other workshops whose
   outline contains its point.
+- Proved: none of the independent variances in METHOD.md is above the ceiling that's worked out for it.
+- Only tested: the ceilings' arithmetic, and that they stop one widely varying element from hiding
+  differences in the others.
 
 **Strays**
 - Proved: a workshop's strays are found from its own sherds alone. Neither the file's other rows nor

@@ -25,9 +25,9 @@ test "substituted elements are named once each, and apart, even with too few she
   expect render(study) == """
     fragment,workshop,distance,limit,match,substituted,workshop_substituted
     jug,Bay,0.67,4.73,likely,,
-    jug,Ridge,5.20,4.73,no,,Cs ppm
+    jug,Ridge,6.03,4.73,no,,Cs ppm
     jug,Shore,,,too few sherds,,Cs ppm|Ni ppm
-    tile,Ridge,11.82,4.73,no,Cs ppm|Ni ppm,Cs ppm
+    tile,Ridge,17.86,4.73,no,Cs ppm|Ni ppm,Cs ppm
     tile,Bay,26.93,4.73,no,Cs ppm|Ni ppm,
     tile,Shore,,,too few sherds,Cs ppm|Ni ppm,Cs ppm|Ni ppm
 

@@ -269,7 +269,7 @@ test "a stray still counts in the distances, with a warning" with scenarios {
         jug,Bay,0.52,4.49,likely,,
         jug,Ridge,7.14,4.58,no,,
         lamp,Ridge,0.10,4.58,likely,,
-        lamp,Bay,1.75,4.49,likely,,
+        lamp,Bay,1.76,4.49,likely,,
 
         """,
       stderr: warning("1 stray sherd still counts"),
@@ -366,7 +366,11 @@ test "in --why, a stray counts with a warning, unless it's set aside" with scena
   input = bay_and("Ridge") + "B5,Bay,8.4,4.5,4.1,8.6\nvase,,8.3,4.5,8.0,84\n"
   with_tool(() => {
     expect run_command("--why", input: input) == CommandResult {
-      stdout: why_header + "vase,Ridge,14.07,4.58,Cs,8,2.4,3,4.61\n",
+      stdout: why_header + """
+        vase,Bay,9.61,4.49,Cs,8,3.6,4.4,0.51
+        vase,Ridge,14.07,4.58,Cs,8,2.4,3,4.61
+
+        """,
       stderr: warning("1 stray sherd still counts"),
     }
 

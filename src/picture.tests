@@ -127,7 +127,7 @@ test "the key mentions substitutes and unmeasured workshops only if there are so
 test "the list gives each fragment's finding, and its distance from every workshop" {
   listing = layer(picture_of(valley), "ledger")
   expect listing.contains(">F5 amphora toe: unassigned, only looks like Harbour<")
-  expect listing.contains(">Nearest is Red Quarry, at 3.19 (limit 5.75); substituted: Cs<")
+  expect listing.contains(">Nearest is Red Quarry, at 3.20 (limit 5.75); substituted: Cs<")
   expect listing.count("<title>") == 8 * 4
   expect not picture_of(valley.lines()[..58].join("\n")).contains("ledger")
 }
@@ -137,7 +137,7 @@ test "just the unassigned fragments' entries give an odd element, and the plot g
   entries = layer(picture, "ledger").split_text(">F")[2..]
   hinted = entries.filter(entry => entry.contains("most at odds"))
   expect hinted.map(entry => entry[..1]) == ["5", "6", "7", "8"]
-  expect hinted[0].contains(">most at odds: Ti 0.738 (Harbour has 0.404 to 0.524), 7.74 remains<")
+  expect hinted[0].contains(">most at odds: Ti 0.738 (Harbour has 0.404 to 0.524), 7.75 remains<")
   expect picture.count("most at odds") == 4
 }
 
@@ -266,7 +266,7 @@ test "however long the names are, the page prints each finding and note whole" (
     }
   }
 
-  expect listing.contains(unspaced("Ti 0.738 ({padding}Twin has 0.423 to 0.521), 8.33 remains"))
+  expect listing.contains(unspaced("Ti 0.738 ({padding}Twin has 0.423 to 0.521), 8.34 remains"))
   notes = printed(layer(picture, "key"))
   expect notes.contains(unspaced("({padding}Cs)")) and notes.contains(unspaced("{padding}Annex"))
   expect not picture.contains("…")

@@ -1,4 +1,5 @@
 // How a workshop's sherds vary in all their log ratios, and how far a fragment lies from them.
+import math
 import ./f_distribution
 import ./matrix { Matrix, Vector }
 
@@ -19,6 +20,9 @@ const reading_variance = 0.01 * 0.01
 // Otherwise a few sherds that agree by chance would turn away the workshop's other pots.
 const typical_weight = 2.0
 
+// An independent variance is at most this many times the one that medians give.
+const ceiling_factor = 1.5
+
 // `limit` is the greatest distance at which a fragment is a likely match.
 pub type Spread { sherds: Int, center: Vector, covariance_root: Matrix, pub readonly limit: F64 }
 
@@ -27,8 +31,7 @@ pub fn Spread.fit(points: [Vector]) -> Spread? {
   if points.size < min_sherds { return none }
   center = matrix.centroid(points)
   ratios = center.size - 1
-  freedom = degrees_of_freedom(points.size, ratios)
-  covariance = topped_up_covariance(matrix.scatter(points, center), points.size, freedom)
+  covariance = topped_up_covariance(points, center)
   Spread {
     sherds: points.size,
     center,
@@ -80,19 +83,53 @@ pub fn Spread.remaining_distances(self, point: [F64], directions: Matrix) -> Vec
 
 // A few sherds seem not to vary at all in most directions. So the degrees of freedom that they
 // lack are made up by imagined sherds, whose elements vary as much as theirs, but independently.
-fn topped_up_covariance(scatter: Matrix, sherds: Int, freedom: Int) -> Matrix {
-  elements = scatter.size
-  observed = F64(sherds - 1)
-  typical = matrix.average(List.filled_by(elements, i => scatter[i][i])) / observed
+fn topped_up_covariance(points: [Vector], center: [F64]) -> Matrix {
+  scatter = matrix.scatter(points, center)
+  freedom = F64(degrees_of_freedom(points.size, center.size - 1))
+  imagined_share = 1.0 - F64(points.size - 1) / freedom
 
-  var covariance = scatter.map(row => row.map(entry => entry / F64(freedom)))
-  for i in 0..elements {
-    variance = (scatter[i][i] + typical_weight * typical) / (observed + typical_weight)
-    before_centering = variance * F64(elements) / F64(elements - 1)
-    covariance[i][i] += before_centering * (1.0 - observed / F64(freedom)) + reading_variance
+  var covariance = scatter.map(row => row.map(entry => entry / freedom))
+  for i, variance in independent_variances(points, center, scatter) {
+    covariance[i][i] += variance * imagined_share + reading_variance
   }
 
   covariance
+}
+
+// How much each element varies in the imagined sherds.
+fn independent_variances(points: [Vector], center: [F64], scatter: Matrix) -> Vector {
+  claim result.size == center.size
+  claim every i, variance in result { not (variance > variance_ceilings(points, center)[i]) }
+
+  squares = List.filled_by(center.size, i => scatter[i][i])
+  variances = smoothed_variances(squares, matrix.average(squares), points.size)
+  ceilings = variance_ceilings(points, center)
+  List.filled_by(center.size, i => min(variances[i], ceilings[i]))
+}
+
+// One element that varies widely would seem to make all the others vary too, since it moves both
+// the mean that log ratios are taken from and the mean of the variances. It hardly moves a median.
+fn variance_ceilings(points: [Vector], center: [F64]) -> Vector {
+  offsets = points.map(point => {
+    offset = matrix.difference(point, center)
+    middle = matrix.median(offset)
+    offset.map(part => part - middle)
+  })
+
+  squares = List.filled_by(center.size, i => math.sum_of(offsets, offset => offset[i].powi(2)))
+  variances = smoothed_variances(squares, matrix.median(squares), points.size)
+  variances.map(variance => ceiling_factor * variance)
+}
+
+// Takes each element's sum of squares, and a typical element's. Averages their variances, and makes
+// up for what taking ratios removes.
+fn smoothed_variances(squares: [F64], typical_squares: F64, sherds: Int) -> Vector {
+  observed = F64(sherds - 1)
+  typical = typical_squares / observed
+  squares.map(own => {
+    variance = (own + typical_weight * typical) / (observed + typical_weight)
+    variance * F64(squares.size) / F64(squares.size - 1)
+  })
 }
 
 // Centered log ratios add up to zero, so their covariance has no inverse. Ratios to the last

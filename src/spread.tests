@@ -37,8 +37,10 @@ test "a well-sampled workshop accepts about 95 in 100 of its own pots" {
   expect accepted_share(each(3, 6, 12), 40, 0.0).is_near(0.95, 0.02)
 }
 
-test "a small workshop accepts at least 9 in 10 of its own pots" {
-  expect accepted_share(each(3, 6, 20), each(3, 5, 12), 0.0) >= 0.9
+// With only three sherds, the ceilings turn away a few more, as METHOD.md says.
+test "a small workshop accepts about 9 in 10 of its own pots, or more" {
+  (sherds, least) = each((3, 0.88), (5, 0.9), (12, 0.9))
+  expect accepted_share(each(3, 6, 20), sherds, 0.0) >= least
 }
 
 // Some of these elements vary by 50% within the clay, and a few sherds can't show that they vary

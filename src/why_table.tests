@@ -39,7 +39,7 @@ test "a fragment that matches every workshop has no rows" {
 
 test "a lookalike has a row" {
   expect lines_of(valley).any(line => {
-    line.starts_with("F5 amphora toe,Harbour,") and line.ends_with(",Ti,0.738,0.404,0.524,7.74")
+    line.starts_with("F5 amphora toe,Harbour,") and line.ends_with(",Ti,0.738,0.404,0.524,7.75")
   })
 }
 

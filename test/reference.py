@@ -54,12 +54,22 @@ def freedom_of(sherds):
     return max(len(sherds) - 1, 3 * (len(sherds[0]) - 1))
 
 
+def ceilings_of(sherds):
+    n, d = len(sherds), len(sherds[0])
+    means = [statistics.fmean(column) for column in zip(*sherds)]
+    differences = [[x - mean for x, mean in zip(sherd, means)] for sherd in sherds]
+    left = [[x - middle for x in row] for row, middle in zip(differences, map(statistics.median, differences))]
+    variances = [dot(column, column) / (n - 1) for column in zip(*left)]
+    return [1.5 * ((n - 1) * v + 2 * statistics.median(variances)) / (n + 1) * d / (d - 1) for v in variances]
+
+
 def workshop_covariance(sherds):
     """Blends the sherds' own covariance with that of independent elements, in the Helmert basis."""
     n, d = len(sherds), len(sherds[0])
     _, own = mean_and_covariance([in_helmert_basis(sherd) for sherd in sherds])
     variances = [row[i] for i, row in enumerate(mean_and_covariance(sherds)[1])]
     smoothed = [((n - 1) * v + 2 * sum(variances) / d) / (n + 1) * d / (d - 1) for v in variances]
+    smoothed = list(map(min, smoothed, ceilings_of(sherds)))
     basis = list(zip(*(in_helmert_basis([i == j for j in range(d)]) for i in range(d))))
     independent = [[sum(map(math.prod, zip(a, smoothed, b))) for b in basis] for a in basis]
     share = (n - 1) / freedom_of(sherds)
@@ -171,6 +181,13 @@ def mislabel(rng, samples):
         a, b, c = rng.sample(sherds, 3)
         samples[a], samples[b] = (samples[b][0], samples[a][1]), (samples[a][0], samples[b][1])
         samples[c][1][rng.randrange(len(samples[c][1]))] = rng.choice(["75", "<0.9"])
+    return samples
+
+
+def glaze(rng, samples):
+    """Makes the first element vary a thousandfold."""
+    for _, cells in samples.values():
+        cells[0] = f"{10 ** rng.uniform(1, 4):.4f}"
     return samples
 
 
@@ -393,6 +410,11 @@ rings = sum(
     for seed, d in enumerate([3, 4, 6, 10])
 )
 assert rings > 20, "too few lookalikes were tried"
+
+# In these, one element varies so widely that the others' variances are held to their ceilings.
+for d in [3, 4, 7, 10]:
+    rng = random.Random(d)
+    check(glaze(rng, make_samples(rng, d, [3, 4, d + 2, 3 * d - 3])))
 
 # In these, some sherds are in the wrong workshop or have a mistyped reading.
 strays = 0
