@@ -460,3 +460,54 @@ test "nor does a slipped decimal point in a workshop that's too small to check" 
     }
   })
 }
+
+// As a less sensitive instrument would give it, with <2.6 for every Cs below 2.6. The lamp has 2.8.
+fn valley_with_higher_limit() -> Text {
+  var text = ""
+  for row in valley.replace("88.9,<2.3", "88.9,2.8").lines() {
+    (others, some(cs)) = row.cut_last(',') else panic("it has cells")
+    is_below = cs.trim_prefix("<").to_float() is some(amount) and amount < 2.6
+    text.add("{others},{if is_below { "<2.6" } else { cs }}\n")
+  }
+
+  text
+}
+
+test "an ordinary detection limit makes no strays, and the lamp keeps its match" with scenarios {
+  input = valley_with_higher_limit()
+  with_tool(() => {
+    expect run_command("--strays", input: input) == CommandResult { stdout: strays_header }
+    expect run_command("--distances --set-aside", input: input).stdout
+      .contains("\nF3 lamp,Red Quarry,2.12,5.75,likely,,Cs\n")
+  })
+}
+
+test "real strays are still found among detection limits, and measured by stand-ins"
+    with scenarios {
+  input = """
+    sample,workshop,Al,Fe,Cs,Ni
+    R1,Ridge,8.3,6.0,<2.6,134
+    R2,Ridge,8.5,5.9,<2.6,131
+    R3,Ridge,8.2,6.1,<2.6,128
+    R4,Ridge,8.4,5.9,<2.6,126
+    R5,Ridge,8.1,5.8,<2.6,132
+    R6,Ridge,8.4,6.0,2.7,129
+    R7,Ridge,8.2,5.9,2.8,133
+    R8,Ridge,8.3,6.0,27,130
+    R9,Ridge,8.3,4.4,<2.6,82
+    B1,Bay,8.1,4.4,3.9,80
+    B2,Bay,8.4,4.3,4.2,92
+    B3,Bay,7.9,4.6,3.6,85
+    B4,Bay,8.6,4.7,4.4,78
+
+    """
+  with_tool(() => {
+    expect run_command("--strays", input: input) == CommandResult {
+      stdout: strays_header + """
+        R8,Ridge,11.90,6.10,stray,,,Cs
+        R9,Ridge,13.16,6.10,stray,,Cs,Cs
+
+        """,
+    }
+  })
+}
