@@ -3,6 +3,7 @@ part proofs/strays
 
 import math
 import ./matrix { Vector }
+import ./reading { Reading }
 import ./spread { Spread }
 import ./survey { Sample }
 
@@ -45,6 +46,12 @@ pub fn sift(sherds: [Sample]) -> Sifted {
       and not (stray.distance <= stray.limit)
   }
 
+  // It's also beyond that limit if readings below a detection limit count as the limit itself.
+  claim every stray in result.strays {
+    Spread.fit(result.kept.map(sherd => log_ratios_at_limits(sherd))) is some(spread)
+      and not (spread.distance(log_ratios_at_limits(stray.sample)) <= spread.limit_for(0.99))
+  }
+
   points = sherds.map(sherd => sherd.log_ratios())
   if sherds.size < min_sherds {
     return Sifted { kept: copy sherds, spread: Spread.fit(points), strays: [] }
@@ -75,6 +82,15 @@ pub fn sift(sherds: [Sample]) -> Sifted {
 
     for at in joining { is_kept[at] = true }
   }
+}
+
+// The sherd's log ratios if each reading below a detection limit were the limit itself.
+fn log_ratios_at_limits(sherd: Sample) -> Vector {
+  readings = sherd.readings.map(reading => match reading {
+    :measured(amount) | :below_limit(amount) => Reading.measured(amount)
+  })
+
+  Sample { ..sherd, readings }.log_ratios()
 }
 
 fn positions_of(wanted: Bool, flags: [Bool]) -> List<Int> {

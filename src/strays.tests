@@ -78,6 +78,22 @@ test "no more than a few true sherds in 100 are called strays" {
   expect called <= 100
 }
 
+// The readings are near 1, so these limits hide about a quarter, a half or three quarters of them.
+test "nor are more called strays when a detection limit runs through the workshop's readings" {
+  (elements, size, limit) = (each(3, 10), each(4, 8, 40), each(0.95, 1.0, 1.05))
+  var rng = random.new(1), called = 0
+  for _ in 0..2000 / size {
+    var sherds = List.filled_by(size, _ => draw_sherd(edit rng, "true", elements, 0.0))
+    for edit sherd in sherds {
+      if sherd.readings[0].log_amount() < limit.ln() { sherd.readings[0] = :below_limit(limit) }
+    }
+
+    called += sift(sherds).strays.size
+  }
+
+  expect called <= 100
+}
+
 test "sherds of a very different clay are all found while they're less than half" (seed: u32) {
   size = each(4, 5, 12, 13)
   wrong = (size - 1) / 2
