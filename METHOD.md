@@ -80,10 +80,13 @@ hide each other, so the check starts from the workshop's middle:
 2. Keep the n/2 + 1 sherds (rounded down) that are nearest those medians, by straight-line distance in
    all D log ratios. Ties go by name. A distance within 10⁻⁹ of the last one kept counts as a tie, since
    rounding could have made the difference.
-3. Measure the rest from the kept sherds, as fragments are measured, but with F at its 99% point. Keep
-   all that are within that limit, at once. Repeat this step until none joins.
+3. Measure the rest from the kept sherds, as fragments are measured, but with F at its 99% point. Measure
+   them again with every reading below a detection limit, in them and in the kept sherds, counted as the
+   detection limit itself. Keep all that are within the 99% limit either way, at once. Repeat this step
+   until none joins.
 
-Those left are strays, and their distances and limit are those of the last round.
+Those left are strays, and their distances and limit are those of the last round. Apart from that second
+measurement, everything uses 0.65 times the detection limit, including the distances that are shown.
 
 The limit supposes that a workshop's sherds are all equally noisy. In simulated workshops of 15 to 100
 sherds and 10 or 30 elements, under 1 true sherd in 100 was then called a stray. When the noise differed

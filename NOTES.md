@@ -32,6 +32,8 @@
     named, ties apart.
 14. What remains is never more than the distance, and never makes a fragment a match.
 15. One widely varying element can't lift any independent variance above its ceiling.
+16. A stray is beyond its kept sherds' 99% limit whichever way readings below a detection limit are
+    counted: all as 0.65 times the limit, or all as the limit itself.
 
 ## Other rules
 

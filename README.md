@@ -94,7 +94,9 @@ same first four cells.
 
 A mislabeled or mistyped sherd can cause false matches. So each workshop of four or more sherds is
 checked, starting from its middle, and a sherd that stays beyond the 99% limit of the ones that are
-kept is a *stray*. [METHOD.md](METHOD.md#strays) gives the steps. **The check has limits:**
+kept is a *stray*. It has to be beyond that both when readings below a detection limit count as 0.65
+times the limit, and when they count as the limit itself. [METHOD.md](METHOD.md#strays) gives the steps.
+**The check has limits:**
 - It calls a few true sherds in 100 strays. It calls more if some of a large workshop's sherds are much
   noisier than others.
 - It may miss a stray of similar clay.
@@ -176,6 +178,8 @@ readings.
 - Proved: each sherd is either kept or a stray. A workshop of fewer than four keeps them all, and any
   other keeps more than half. A stray is beyond the 99% limit of the finally kept sherds, and has its
   distance from them. Its likely workshops are just those whose kept sherds it would match.
+- Proved: a stray is also beyond that limit when it and the kept sherds are measured at their detection
+  limits. Putting those limits in place of the readings is part of the arithmetic, and is only tested.
 - Proved: nothing is set aside without `--set-aside`. If strays still count, the step that warns of them
   is given their number before the picture, `--distances` or `--why` is printed or saved.
 - Proved: with `--set-aside`, the axes, outlines, distances and findings are those of the same rows

@@ -71,8 +71,7 @@ const twins = """
 test "reordering the rows and the elements' columns changes nothing" (seed: u32) {
   text = each(valley, tied_axes, tied_loadings, twins, three_strays)
   outputs = outputs_of(text)
-  expect outputs.size == if text == twins { 5 } else { 7 }
-  expect outputs_of(shuffled(text, seed)) == outputs
+  expect outputs.size == 7 and outputs_of(shuffled(text, seed)) == outputs
 }
 
 test "axes that tie are still at right angles, and keep the distances between sherds" {

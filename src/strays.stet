@@ -49,7 +49,7 @@ pub fn sift(sherds: [Sample]) -> Sifted {
   // It's also beyond that limit if readings below a detection limit count as the limit itself.
   claim every stray in result.strays {
     Spread.fit(result.kept.map(sherd => log_ratios_at_limits(sherd))) is some(spread)
-      and not (spread.distance(log_ratios_at_limits(stray.sample)) <= spread.limit_for(0.99))
+      and not (spread.distance(log_ratios_at_limits(stray.sample)) <= stray.limit)
   }
 
   points = sherds.map(sherd => sherd.log_ratios())
@@ -57,6 +57,9 @@ pub fn sift(sherds: [Sample]) -> Sifted {
     return Sifted { kept: copy sherds, spread: Spread.fit(points), strays: [] }
   }
 
+  // A stand-in may lie far below a measured reading that's nearly the same, so a sherd can also
+  // join by the detection limits themselves.
+  at_limits = sherds.map(sherd => log_ratios_at_limits(sherd))
   var is_kept = middle_half(points)
   loop {
     invariant is_kept.size == sherds.size and 2 * is_kept.count(flag => flag) > sherds.size
@@ -64,8 +67,12 @@ pub fn sift(sherds: [Sample]) -> Sifted {
     kept = positions_of(true, is_kept)
     rest = positions_of(false, is_kept)
     spread = Spread.fit(kept.map(at => points[at])) else panic("at least three are kept")
+    spread_at_limits = Spread.fit(kept.map(at => at_limits[at])) else panic("as many are kept")
     limit = spread.limit_for(coverage)
-    joining = rest.filter(at => spread.distance(points[at]) <= limit)
+    joining = rest.filter(at => {
+      spread.distance(points[at]) <= limit or spread_at_limits.distance(at_limits[at]) <= limit
+    })
+
     if joining.is_empty() {
       strays =
         rest.map(at => Stray { sample: sherds[at], distance: spread.distance(points[at]), limit })
@@ -77,6 +84,14 @@ pub fn sift(sherds: [Sample]) -> Sifted {
         flagged(sherds, is_kept, false, sherds.size),
       )
       prove identical(kept_sherds.map(sherd => sherd.log_ratios()), kept.map(at => points[at]))
+      prove identical(
+        kept_sherds.map(sherd => log_ratios_at_limits(sherd)),
+        kept.map(at => at_limits[at]),
+      )
+      prove every stray in strays {
+        not (spread_at_limits.distance(log_ratios_at_limits(stray.sample)) <= stray.limit)
+      }
+
       return Sifted { kept: kept_sherds, spread, strays }
     }
 

@@ -136,15 +136,20 @@ def limit_of(sherds, share=0.95):
     return math.sqrt(f_point(share, p, f - p + 1) * f * p / (f - p + 1) * (1 + 1 / len(sherds)))
 
 
-def kept_names(points):
-    """Takes the log ratios of one workshop's sherds, by name."""
+def kept_names(cells):
+    """Takes the cells of one workshop's sherds, by name."""
+    points = {name: log_ratios(row) for name, row in cells.items()}
+    at_limits = {name: log_ratios([cell.lstrip("<") for cell in row]) for name, row in cells.items()}
     if len(points) < 4:
         return set(points)
     medians = [statistics.median(column) for column in zip(*points.values())]
     kept = set(sorted(points, key=lambda name: (math.dist(points[name], medians), name))[: len(points) // 2 + 1])
     while True:
-        sherds = [points[name] for name in sorted(kept)]
-        joining = {name for name in points.keys() - kept if mahalanobis(points[name], sherds) <= limit_of(sherds, 0.99)}
+        joining = set()
+        for ratios in (points, at_limits):
+            sherds = [ratios[name] for name in sorted(kept)]
+            limit = limit_of(sherds, 0.99)
+            joining |= {name for name in points.keys() - kept if mahalanobis(ratios[name], sherds) <= limit}
         if not joining:
             return kept
         kept |= joining
@@ -153,7 +158,7 @@ def kept_names(points):
 def with_strays_blanked(samples):
     kept = set()
     for workshop in sherds_by_workshop(samples):
-        kept |= kept_names({name: log_ratios(c) for name, (origin, c) in samples.items() if origin == workshop})
+        kept |= kept_names({name: cells for name, (origin, cells) in samples.items() if origin == workshop})
     return {name: (origin if name in kept else "", cells) for name, (origin, cells) in samples.items()}
 
 
