@@ -1,3 +1,5 @@
+import random
+
 const header = "sample,workshop,Fe,Al,Cs\n"
 
 fn problem_with(text: Str) -> Text {
@@ -57,6 +59,10 @@ test "a cell that names no workshop is a fragment's, however it's punctuated" (
   expect survey.groups.is_empty() and survey.fragments.size == 1
 }
 
+test "a marker that's typed on a Turkish keyboard is still a marker" {
+  expect workshop_count([each("UNASSİGNED", "unassıgned")]) == 0
+}
+
 test "a cell that names a workshop is a sherd's, unless its punctuation has a question mark" (
   before: List<Filler>,
   after: List<Filler>,
@@ -76,6 +82,65 @@ test "a cell with a question mark anywhere is read as a blank one is" (before: T
 test "a workshop's name ignores case and the spaces around it" {
   survey = Survey.parse(header + "b, école ,1,2,3\na,École,1,2,3")
   expect survey.groups.map(group => (group.name, group.sherds.size)) == [("École", 2)]
+}
+
+fn workshop_count(names: [Text]) -> Int {
+  rows = List.filled_by(names.size, i => "s{i},{names[i]},1,2,3\n")
+  Survey.parse(header + rows.join("")).groups.size
+}
+
+// The ways in which people write what is one letter in a workshop's name.
+table Letter | spellings: Str {
+  a          | "a A"
+  a_umlaut   | "ä Ä"
+  i          | "i I ı İ i\u{307}"
+  i_acute    | "í Í"
+  i_ogonek   | "į Į į\u{307}"
+  z          | "z Z"
+  z_dot      | "ż Ż"
+  s_cedilla  | "ş Ş"
+  alpha      | "α Α ά Ά ἀ Ἀ ἅ ᾶ ὰ"
+  iota       | "ι Ι ί Ί ϊ Ϊ ΐ ἶ"
+  rho        | "ρ Ρ ῥ Ῥ"
+  sigma      | "σ ς Σ"
+  omega_iota | "ῳ ῷ ῼ ΩΙ"
+  cyrillic_i | "и И"
+  short_i    | "й Й"
+}
+
+// Each accent may be typed with its letter, or after it.
+fn spelled(edit rng: random.Rng, letters: [Letter]) -> Text {
+  var name = "Kiln "
+  for letter in letters {
+    spellings = letter.spellings.words().list()
+    spelling = spellings[rng.below(spellings.size)]
+    name.add(if rng.below(2) == 0 { unicode.nfc(spelling) } else { unicode.nfd(spelling) })
+  }
+
+  name
+}
+
+test "names are one workshop just if they have the same letters, however those are written" (
+  before: List<Letter>,
+  letter: Letter,
+  after: List<Letter>,
+  seed: u32,
+) {
+  var rng = random.new(seed)
+  name = spelled(edit rng, before + [letter] + after)
+  for other in Letter.all {
+    other_name = spelled(edit rng, before + [other] + after)
+    expect workshop_count([name, other_name]) == if other == letter { 1 } else { 2 }
+  }
+}
+
+test "no letter of any alphabet makes a second workshop by changing its case" {
+  for code in 0..0x20000 {
+    c = Char.of(u32(code)) else continue
+    if not unicode.is_upper(c) and not unicode.is_lower(c) { continue }
+    name = "Kiln {c}"
+    expect workshop_count([name, unicode.upper(name), unicode.lower(name)]) == 1
+  }
 }
 
 table Unseen  | text: Str  | is_gap: Bool {
