@@ -34,6 +34,7 @@
 15. One widely varying element can't lift any independent variance above its ceiling.
 16. A stray is beyond its kept sherds' 99% limit whichever way readings below a detection limit are
     counted: all as 0.65 times the limit, or all as the limit itself.
+17. Names that differ only in case, Turkish and Greek included, are one workshop.
 
 ## Other rules
 
@@ -42,6 +43,8 @@
 - Workshop names are one workshop if they differ only in case, in invisible characters, or in the
   kind and number of spaces between words. Two samples or two elements can't have exactly the same
   name.
+- A Greek letter's accents include its breathings and diaeresis. An iota subscript counts as an iota,
+  since that's how it's written in capitals.
 - A blank, zero, negative or `n.d.` reading is refused, with its line, since it gives no limit to
   substitute. Rows that are wholly blank are skipped.
 - A reading below a high detection limit is substituted like any other, and counts in the distance.

@@ -39,6 +39,10 @@ A sample is a fragment if its workshop cell:
 Anything else makes a workshop of that name. A real workshop that's named like a marker needs a fuller
 name, such as `Nan kilns`.
 
+Names that differ only in case are one workshop. In comparing workshop cells, I, İ, ı and i are one
+letter, and accents on Greek letters don't count. So `İZNİK` is `İznik`, `SARIKAYA` is `Sarıkaya` and
+`ΚΝΩΣΟΣ` is `Κνωσός`. Other accents do count, so `Saby` isn't `Säby`.
+
 Write `<2.3` for a reading below a detection limit of 2.3, and 0.65 times the limit is used in its
 place. **A high detection limit can turn away a true match.** The example's jug handle matches Harbour
 with Cs at 4.14, but not with `<20`, which is read as 13.

@@ -7,6 +7,8 @@ import ./survey { Sample }
 // Two elements have only one ratio between them, which can't fill two axes.
 const min_elements = 3
 
+const dot_above = '\u{307}'
+
 pub data BadLine { line: Int, problem: Text }
 
 BadLine is Shown {
@@ -164,7 +166,23 @@ fn key_of(name: Str) -> Text {
     if not unicode.is_default_ignorable(c) { visible.push_char(c) }
   }
 
-  unicode.name_key(unicode.words(visible).join(" "))
+  with_plain_letters(unicode.name_key(unicode.words(visible).join(" ")))
+}
+
+// Leaves out what a lowercase name may gain or lose in capitals. In Turkish, the capitals of i and
+// ı are İ and I, and Greek capitals drop their accents.
+fn with_plain_letters(lowercase: Str) -> Text {
+  var plain = "", letter = ' '
+  for c in unicode.nfd(lowercase).chars {
+    if unicode.category(c) is not :nonspacing_mark {
+      letter = if c == 'ı' { 'i' } else { c }
+      plain.push_char(letter)
+    } else if not (unicode.script(letter) is :greek or (letter == 'i' and c == dot_above)) {
+      plain.push_char(c)
+    }
+  }
+
+  unicode.nfc(plain)
 }
 
 fn Sheet.new(header: [Text], line: Int) -> Sheet {
