@@ -1,7 +1,10 @@
 #!/usr/bin/env python3
 """Measures the built program's text in Liberation Sans, whose letters are as wide as Arial's."""
+import csv
 import functools
+import io
 import os
+import random
 import shutil
 import struct
 import subprocess
@@ -85,8 +88,36 @@ def check(readings):
                 assert right < STRIP_LEFT, (layer, words, right)
 
 
+def valley_with(names):
+    """Gives each name to a fragment and to a workshop that the key lists, and the first few to strays."""
+    rows = list(csv.reader(VALLEY.splitlines()))
+    for stray, name in zip(rows[1:4], names):
+        stray[:2] = f"{stray[0]} {name}", "Red Quarry"
+    for number, name in enumerate(names):
+        rows += [[f"{number} {name}", "", *rows[-2][2:]], [f"S{number}", f"{number} {name}", *rows[-2][2:]]]
+    text = io.StringIO()
+    csv.writer(text).writerows(rows)
+    return text.getvalue()
+
+
 check(
     VALLEY.replace("RQ-08,Red Quarry", "ДОНЦЕ ГОРШКА 08,River Bend")
     .replace("River Bend", "ГОНЧАРНАЯ МАСТЕРСКАЯ ШУМШУ НИЖНИЙ ЖИЛОЙ ДВОР")
     .replace("Red Quarry", "МОСКОВСКАЯ ГОНЧАРНАЯ СЛОБОДА ЮЖНЫЙ ГОРН 12")
 )
+
+# Whole lines of each letter or sign that the font has, and of each pair that kerning widens.
+signs = [c for c in metrics("Regular")[0] if c.isprintable() and "HEBREW" not in unicodedata.name(c)]
+pairs = {pair for style in ["Regular", "Bold"] for pair, kerning in metrics(style)[1].items() if kerning > 0}
+assert len(signs) > 600 and len(pairs) > 20, "the font was misread"
+runs = [part * 300 for part in signs + sorted(pairs)]
+check(valley_with(runs))
+check(valley_with([unicodedata.normalize("NFD", run) for run in runs]))
+
+# Words of each alphabet, in capitals and not.
+rng = random.Random(1)
+for alphabet in ["LATIN", "GREEK", "CYRILLIC"]:
+    for case in ["CAPITAL", "SMALL"]:
+        letters = [c for c in signs if unicodedata.name(c).startswith(f"{alphabet} {case}")]
+        words = ["".join(rng.choices(letters, k=rng.randint(1, 12))) for _ in range(500)]
+        check(valley_with([" ".join(rng.sample(words, count)) for count in range(40, 0, -1)]))
