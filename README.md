@@ -67,6 +67,9 @@ One element may vary widely, as lead from a glaze does, without hiding differenc
   An unassigned fragment's entry also gives its [odd element](#the-odd-element) for the nearest one.
 - A line in the key names any workshops that are too small to check for strays.
 
+Entries in Latin, Greek or Cyrillic letters wrap inside their own space in Arial or Liberation Sans.
+Other fonts may be wider, and then a long line may run past it.
+
 ## The table
 
 `--distances` gives a row for each fragment and workshop. Its last two columns name the elements whose
@@ -224,6 +227,8 @@ readings.
   labels and key, that long findings are printed whole, and that a pinned fragment is never inside an
   outline. In the tables, so are the `likely` cell and the order of rows in `--strays`, and that
   substituted elements are named once each, in order.
+- Only tested: that lines fit their space. They're measured in Liberation Sans, if it's installed, for
+  each Latin, Greek and Cyrillic letter that it has.
 
 **Saving**
 - Proved: nothing is saved unless the check for readings at `-o` has just passed, and no file is
