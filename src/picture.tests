@@ -153,6 +153,11 @@ test "the list never passes off a detection limit as a measured reading" {
     .contains(">most at odds: Cs &lt;0.2 (Ridge has &lt;3.5 to 3), ")
 }
 
+test "the list's range begins with a stand-in that equals the lowest measured reading" {
+  text = "sample,workshop,Al,Fe,Cs\na,Bay,8.1,4.4,<3\nb,Bay,8.4,4.3,1.95\nc,Bay,7.9,4.6,2.2\n"
+  expect layer(picture_of(text + "jug,,8.2,4.4,20"), "ledger").contains("(Bay has &lt;3 to 2.2)")
+}
+
 test "with no workshop to measure, fragments are listed as unassigned" {
   picture = picture_of("sample,workshop,A,B,C\na,X,1,2,3\nb,Y,3,1,2\nc,Z,2,3,1\nf,,1,2,3")
   expect picture.contains(">f: unassigned<") and picture.contains("No workshop has enough sherds")

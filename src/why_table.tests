@@ -83,3 +83,18 @@ test "with odd readings too, each mismatch has a row, and no more remains than i
   expect rows.map(row => copy row[..4]) == mismatches.map(row => copy row[..4])
   for row in rows { expect 0.0 <= number_in(row[8]) <= number_in(row[2]) }
 }
+
+test "a stand-in ranks just below a reading that equals it in the file's decimals" {
+  (a, b, c, jug, row) = each(
+    ("<3", "1.95", "2.2", "20", "jug,Bay,39.25,4.30,Cs,20,<3,2.2,0.23"),
+    ("<0.012", "0.0078", "0.007", "0.08", "jug,Bay,39.79,4.30,Cs,0.08,0.007,0.0078,0.23"),
+  )
+  text = """
+    sample,workshop,Al,Fe,Cs
+    a,Bay,8.1,4.4,{a}
+    b,Bay,8.4,4.3,{b}
+    c,Bay,7.9,4.6,{c}
+    jug,,8.2,4.4,{jug}
+    """
+  expect csv.rows(render(study_of(text)), ',')[1..].map(cells => cells.join(",")) == [row]
+}
