@@ -57,11 +57,24 @@ fn Reading.rank(self) -> (F64, Bool) {
   }
 }
 
-spec fn amount_used(reading: Reading) -> F64 {
-  match reading {
-    :measured(amount) => amount
-    :below_limit(limit) => 0.65 * limit
+spec fn times_ten(number: Int, times: Int) -> Int {
+  if times <= 0 { number } else { 10 * times_ten(number, times - 1) }
+}
+
+// Exactly the amount that a reading's decimals stand for, in a unit so small that it's whole.
+spec fn amount_used(reading: Reading) -> Int {
+  (amount, percent) = match reading {
+    :measured(measured) => (measured, 100)
+    :below_limit(limit) => (limit, 65)
   }
+
+  (digits, exponent) = amount.decimal_digits() else return 0
+  times_ten(digits * percent, exponent + 500)
+}
+
+spec fn is_lower(a: Reading, b: Reading) -> Bool {
+  amount_used(a) < amount_used(b)
+    or (amount_used(a) == amount_used(b) and a is :below_limit(_) and b is :measured(_))
 }
 
 pub data Range { lowest: Reading, highest: Reading }
@@ -71,8 +84,7 @@ pub fn Range.of(readings: [Reading]) -> Range {
 
   claim readings.has(result.lowest) and readings.has(result.highest)
   claim every reading in readings {
-    not (amount_used(reading) < amount_used(result.lowest))
-      and not (amount_used(reading) > amount_used(result.highest))
+    not is_lower(reading, result.lowest) and not is_lower(result.highest, reading)
   }
 
   lowest = readings.min_by(reading => reading.rank()) else panic("there's a reading")

@@ -29,8 +29,26 @@ test "a range goes by the amounts that distances use, in whatever order they com
     ("3 4 <20", "3 to <20"),
     ("3 4 <5", "3 to 4"),
     ("1.3 <2", "<2 to 1.3"),
+    ("1.95 <3 1.8", "1.8 to 1.95"),
+    ("<1.53846153846154 1", "1 to <1.53846153846154"),
+    ("<1.50000000000017 0.97500000000011", "0.97500000000011 to <1.50000000000017"),
   )
   readings = cells.words().map(cell => read_cell(cell))
   range = Range.of(if each(false, true) { readings.reversed() } else { readings })
   expect "{range.lowest.written()} to {range.highest.written()}" == expected
+}
+
+// With no more digits than these, the stand-in and its neighbors can be written in 15.
+type LimitDigits = Int where 1 <= it < 10_000_000_000_000
+type Exponent = Int where -290 <= it <= 290
+
+test "any limit ranks just below its own stand-in, and above the number before that" (
+  digits: LimitDigits,
+  exponent: Exponent,
+) {
+  limit = read_cell("<{digits}e{exponent}")
+  step = each(-1, 0, 1)
+  measured = read_cell("{65 * digits + step}e{exponent - 2}")
+  (lowest, highest) = if step < 0 { (measured, limit) } else { (limit, measured) }
+  expect Range.of(each([limit, measured], [measured, limit])) == Range { lowest, highest }
 }
