@@ -2,10 +2,7 @@
 
 ## Open questions about the spec
 
-- How should `--why` and the picture's list give a reading below the detection limit? Rule 5 forbids a
-  bare number, so for now it's written as in the file, such as `<2.3`. In a workshop's range it ranks as
-  its stand-in, 0.65 times the limit, and just below a measured reading that equals that. So sherds with
-  3, 4 and `<20` run from 3 to `<20`, and those with 3, 4 and `<5` run from 3 to 4.
+None.
 
 ## Rules that must always hold
 
@@ -61,7 +58,7 @@
 - A workshop's range is of the sherds that its distances come from, so it includes strays unless they're
   set aside.
 - A reading is given back exactly if it has up to 15 significant digits and is at least 1e-307. Any other
-  may be given as the nearest number that the program can hold.
+  may be given, and ranked in a range, as the nearest number that the program can hold.
 - A workshop's limit takes in about 95 in 100 of its pots, so about 1 true member in 20 is left
   unassigned. For a workshop of three sherds, it's about 1 in 10.
 - A workshop with fewer than about three sherds for each element is still measured, with the shortfall

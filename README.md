@@ -95,7 +95,8 @@ same first four cells.
   0.000000001 tie, and the first element by name wins.
 - `lowest` and `highest` give its range in that workshop's sherds, and `remaining` is what remains.
 - Readings are in the file's units, unrounded. One below the detection limit keeps its `<`, and ranks
-  in the range as 0.65 times that limit. `--distances` names all the substituted readings behind a row.
+  in the range as 0.65 times that limit, just below a measured reading that equals that. So `<3`, 1.95
+  and 2.2 run from `<3` to 2.2. `--distances` names all the substituted readings behind a row.
 
 ## Stray sherds
 
@@ -204,12 +205,12 @@ readings.
 - Proved: `--why` has a row for just the comparisons that aren't matches, in their order, however little
   remains. Each has its own distance and limit, and the odd element of its own fragment and workshop.
 - Proved: a range's ends are readings of that workshop's sherds, and no sherd's lies outside them. For
-  this, a reading below a detection limit counts as 0.65 times the limit. In `--why`, it keeps its `<`.
+  this, a reading below a detection limit counts as exactly 0.65 times the limit, and is the lower in a
+  tie. This relies on Stet's library for each reading's decimal digits. In `--why`, it keeps its `<`.
 - Proved: a hint for the picture's list is made just for an unassigned fragment with a nearest workshop.
 - Only tested: that what remains for an element really is the lowest distance that changing it can give.
   It's compared with a search over the reading, and with the Python version's. That "first" means first
-  by name, the digits of a reading, which of two tied readings ends a range, and what the list's hint
-  says are only tested too.
+  by name, the digits of a reading, and what the list's hint says are only tested too.
 
 **What's shown**
 - Proved: `--distances` has a row for each comparison, nearest first, with its own workshop, distance,

@@ -1,7 +1,11 @@
 // One cell of the input: how much of an element was found in a sample.
+part proofs/reading
 
 // The customary stand-in for a reading below the detection limit, as a share of that limit.
-pub const substituted_share = 0.65
+const substituted_percent = 65
+pub const substituted_share = F64(substituted_percent) / 100.0
+
+const least_of_19_digits: u64 = 1_000_000_000_000_000_000
 
 pub type Amount = F64 where it > 0.0
 
@@ -49,12 +53,34 @@ pub fn Reading.written(self) -> Text {
   }
 }
 
-// Orders readings by the amounts that distances use. In a tie, a substituted one is the lower.
-fn Reading.rank(self) -> (F64, Bool) {
-  match self {
-    :measured(amount) => (amount, true)
-    :below_limit(limit) => (substituted_share * limit, false)
+// Orders readings by the amounts that distances use. As floats, 0.65 times 3 is more than 1.95, so
+// this has 19 exact digits, and their power of ten. In a tie, a substituted reading is the lower.
+data Rank { exponent: Int, digits: u64, is_measured: Bool }
+
+Rank is Ordered
+
+fn Reading.rank(self) -> Rank {
+  claim is_rank_of(result, self)
+
+  (amount, percent) = match self {
+    :measured(measured) => (measured, 100)
+    :below_limit(limit) => (limit, substituted_percent)
   }
+
+  (written, exponent) = amount.decimal_digits() else panic("a reading is finite")
+  if written < 1 { panic("a reading is above zero") }
+  var digits = u64(written) * u64(percent), shifts = 0
+  while digits < least_of_19_digits {
+    invariant 0 <= shifts <= 18 and times_ten(1, shifts) <= digits < 10 * least_of_19_digits
+    invariant times_ten(digits, exponent - shifts + 500) == amount_used(self)
+
+    prove times_ten(1, 18) == least_of_19_digits by { unfold times_ten(1, 18) 19 }
+    proof moving_a_ten(digits, exponent - shifts + 499)
+    digits *= 10
+    shifts += 1
+  }
+
+  Rank { exponent: exponent - shifts, digits, is_measured: not @is_substituted() }
 }
 
 spec fn times_ten(number: Int, times: Int) -> Int {
@@ -87,9 +113,17 @@ pub fn Range.of(readings: [Reading]) -> Range {
     not is_lower(reading, result.lowest) and not is_lower(result.highest, reading)
   }
 
-  lowest = readings.min_by(reading => reading.rank()) else panic("there's a reading")
-  highest = readings.max_by(reading => reading.rank()) else panic("there's a reading")
-  Range { lowest, highest }
+  ranks = readings.map(reading => reading.rank())
+  low = ranks.find_min_by(rank => rank) else panic("there's a reading")
+  high = ranks.find_max_by(rank => rank) else panic("there's a reading")
+  prove every at, reading in readings {
+    not is_lower(reading, readings[low]) and not is_lower(readings[high], reading)
+  } by {
+    ranks_follow_amounts(reading, ranks[at], readings[low], ranks[low])
+    ranks_follow_amounts(readings[high], ranks[high], reading, ranks[at])
+  }
+
+  Range { lowest: readings[low], highest: readings[high] }
 }
 
 expect Reading.parse("12.5") == :measured(12.5)

@@ -11,6 +11,7 @@ import os
 import random
 import statistics
 import subprocess
+from fractions import Fraction
 from pathlib import Path
 from xml.etree import ElementTree
 
@@ -24,6 +25,10 @@ def dot(a, b):
 
 def amount_in(cell):
     return 0.65 * float(cell[1:]) if cell[0] == "<" else float(cell)
+
+
+def rank_of(cell):
+    return (Fraction("0.65") * Fraction(cell[1:]), 0) if cell[0] == "<" else (Fraction(cell), 1)
 
 
 def log_ratios(cells):
@@ -274,7 +279,7 @@ def check_why(samples, rows, why_rows):
         assert row["element"] == ELEMENTS[odd], (row, remaining)
         assert abs(float(row["remaining"]) - remaining[odd]) < 0.0051, (row, remaining)
         assert float(row["remaining"]) <= float(row["distance"]), row
-        column = sorted((c[odd] for w, c in samples.values() if w == row["workshop"]), key=amount_in)
+        column = sorted((c[odd] for w, c in samples.values() if w == row["workshop"]), key=rank_of)
         written = [c.rstrip("0").rstrip(".") if "." in c else c for c in (cells[odd], column[0], column[-1])]
         assert [row["reading"], row["lowest"], row["highest"]] == written, (row, written)
 
