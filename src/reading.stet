@@ -74,7 +74,6 @@ fn Reading.rank(self) -> Rank {
     invariant 0 <= shifts <= 18 and times_ten(1, shifts) <= digits < 10 * least_of_19_digits
     invariant times_ten(digits, exponent - shifts + 500) == amount_used(self)
 
-    prove times_ten(1, 18) == least_of_19_digits by { unfold times_ten(1, 18) 19 }
     proof moving_a_ten(digits, exponent - shifts + 499)
     digits *= 10
     shifts += 1
@@ -87,7 +86,7 @@ spec fn times_ten(number: Int, times: Int) -> Int {
   if times <= 0 { number } else { 10 * times_ten(number, times - 1) }
 }
 
-// Exactly the amount that a reading's decimals stand for, in a unit so small that it's whole.
+// Exactly the amount that a reading's decimals stand for. In units of 1e-500, any float is whole.
 spec fn amount_used(reading: Reading) -> Int {
   (amount, percent) = match reading {
     :measured(measured) => (measured, 100)
@@ -119,6 +118,7 @@ pub fn Range.of(readings: [Reading]) -> Range {
   prove every at, reading in readings {
     not is_lower(reading, readings[low]) and not is_lower(readings[high], reading)
   } by {
+    // The same reason holds at each end.
     ranks_follow_amounts(reading, ranks[at], readings[low], ranks[low])
     ranks_follow_amounts(readings[high], ranks[high], reading, ranks[at])
   }

@@ -22,12 +22,7 @@ proof fn more_tens_win(a: Int, fewer: Int, b: Int, more: Int) {
 
   claim times_ten(a, fewer) < times_ten(b, more)
 
-  moving_a_ten(b, more - 1)
-  if more == fewer + 1 {
-    tens_keep_order(a, 10 * b, fewer)
-  } else {
-    more_tens_win(a, fewer, 10 * b, more - 1)
-  }
+  if more > fewer + 1 { more_tens_win(a, fewer, 10 * b, more - 1) }
 }
 
 spec fn is_rank_of(rank: Rank, reading: Reading) -> Bool {
