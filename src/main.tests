@@ -3,7 +3,9 @@ import file_details
 import server/scenarios {
   CommandResult, main_host, read_file, read_file_bytes, run_command, write_file,
 }
-import ./samples { bay_and_ridge, one_stray, row_like, three_strays, valley }
+import ./samples {
+  bay, bay_and_ridge, bay_and_ridge_sherds, one_stray, row_like, three_strays, valley,
+}
 
 fn with_tool(scene: fn()) {
   scenarios.run(main, autostart: false, files: [("in.csv", valley)], scene)
@@ -38,28 +40,13 @@ test "the table has a row for each fragment and workshop" with scenarios {
   })
 }
 
-fn bay_and(workshop: Str) -> Text {
-  """
-    sample,workshop,Al,Fe,Cs,Ni
-    B1,Bay,8.1,4.4,3.9,80
-    B2,Bay,8.4,4.3,4.2,92
-    B3,Bay,7.9,4.6,3.6,85
-    B4,Bay,8.6,4.7,4.4,78
-    R1,{workshop},8.3,6.1,2.6,140
-    R2,{workshop},8.9,5.7,2.7,131
-    R3,{workshop},8.0,6.2,2.4,124
-    R4,{workshop},8.6,5.9,3.0,118
-
-    """
-}
-
 test "each way of marking an unknown origin gives the same findings" with scenarios {
   (workshop, jug, lamp, tile) = each(
     ("Ridge", "", "?", "unknown"),
     ("Nan kilns", "NULL", "NaN", "(none)"),
     ("Ridge", "Bay?", "?Bay", "Bay (?) or Ridge"),
   )
-  input = bay_and(workshop) + """
+  input = bay_and_ridge_sherds.replace("Ridge", workshop) + """
     jug,{jug},8.3,4.5,4.0,84
     lamp,{lamp},8.5,6.0,2.7,128
     tile,{tile},9.5,3.1,8.8,40
@@ -363,7 +350,7 @@ test "--why refuses the readings that --distances does" with scenarios {
 }
 
 test "in --why, a stray counts with a warning, unless it's set aside" with scenarios {
-  input = bay_and("Ridge") + "B5,Bay,8.4,4.5,4.1,8.6\nvase,,8.3,4.5,8.0,84\n"
+  input = bay_and_ridge_sherds + "B5,Bay,8.4,4.5,4.1,8.6\nvase,,8.3,4.5,8.0,84\n"
   with_tool(() => {
     expect run_command("--why", input: input) == CommandResult {
       stdout: why_header + """
@@ -484,8 +471,7 @@ test "an ordinary detection limit makes no strays, and the lamp keeps its match"
 
 test "real strays are still found among detection limits, and measured by stand-ins"
     with scenarios {
-  input = """
-    sample,workshop,Al,Fe,Cs,Ni
+  input = bay + """
     R1,Ridge,8.3,6.0,<2.6,134
     R2,Ridge,8.5,5.9,<2.6,131
     R3,Ridge,8.2,6.1,<2.6,128
@@ -495,10 +481,6 @@ test "real strays are still found among detection limits, and measured by stand-
     R7,Ridge,8.2,5.9,2.8,133
     R8,Ridge,8.3,6.0,27,130
     R9,Ridge,8.3,4.4,<2.6,82
-    B1,Bay,8.1,4.4,3.9,80
-    B2,Bay,8.4,4.3,4.2,92
-    B3,Bay,7.9,4.6,3.6,85
-    B4,Bay,8.6,4.7,4.4,78
 
     """
   with_tool(() => {

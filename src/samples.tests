@@ -14,21 +14,29 @@ pub fn row_like(like: Str, name: Str, workshop: Str) -> Text {
   "{name},{workshop},{line.split(',').list()[2..].join(",")}\n"
 }
 
-// Two small workshops with no strays, to add rows to.
-pub const bay_and_ridge = """
+// A workshop that's measured, but is too small to check for strays. Rows can be added to this, and
+// to each of the files below.
+pub const bay_of_three = """
   sample,workshop,Al,Fe,Cs,Ni
   B1,Bay,8.1,4.4,3.9,80
   B2,Bay,8.4,4.3,4.2,92
   B3,Bay,7.9,4.6,3.6,85
-  B4,Bay,8.6,4.7,4.4,78
+
+  """
+
+pub const bay = "{bay_of_three}B4,Bay,8.6,4.7,4.4,78\n"
+
+// Two small workshops with no strays.
+pub const bay_and_ridge_sherds = bay + """
   R1,Ridge,8.3,6.1,2.6,140
   R2,Ridge,8.9,5.7,2.7,131
   R3,Ridge,8.0,6.2,2.4,124
   R4,Ridge,8.6,5.9,3.0,118
-  jug,,8.3,4.5,4.0,84
-  lamp,,8.5,6.0,2.7,128
 
   """
+
+// The jug is of Bay's clay, and the lamp is of Ridge's.
+pub const bay_and_ridge = "{bay_and_ridge_sherds}jug,,8.3,4.5,4.0,84\nlamp,,8.5,6.0,2.7,128\n"
 
 // B5 is labeled Bay, but is of Ridge's clay.
 pub const one_stray = "{bay_and_ridge}B5,Bay,8.4,6.1,2.5,135\n"

@@ -1,4 +1,4 @@
-import ./samples { bay_and_ridge, one_stray, three_strays }
+import ./samples { bay_and_ridge, bay_of_three, one_stray, three_strays }
 import ./survey { Survey }
 
 // The rows below the header.
@@ -31,11 +31,7 @@ test "a stray is matched to kept sherds alone, and the nearest workshop comes fi
 }
 
 test "unchecked sherds are sorted among the strays, and substitutes are named for kept sherds" {
-  text = """
-    sample,workshop,Al,Fe,Cs,Ni
-    B1,Bay,8.1,4.4,3.9,80
-    B2,Bay,8.4,4.3,4.2,92
-    B3,Bay,7.9,4.6,3.6,85
+  text = bay_of_three + """
     B4,Bay,9.5,3.1,<2.3,<30
     R1,Ridge,8.3,6.1,<2.3,140
     R2,Ridge,8.9,5.7,2.4,131

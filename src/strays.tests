@@ -1,14 +1,6 @@
 import random
-import ./samples { valley }
+import ./samples { bay, bay_of_three, valley }
 import ./survey { Survey }
-
-const bay = """
-  sample,workshop,Al,Fe,Cs,Ni
-  B1,Bay,8.1,4.4,3.9,80
-  B2,Bay,8.4,4.3,4.2,92
-  B3,Bay,7.9,4.6,3.6,85
-
-  """
 
 // Each workshop's strays, with their figures.
 fn strays_in(text: Str) -> List<Text> {
@@ -25,20 +17,19 @@ test "the valley has no strays, until a sherd is put in the wrong workshop" {
 }
 
 test "two strays don't hide each other" {
-  rows = "B4,Bay,8.6,4.7,4.4,78\nB5,Bay,8.4,6.1,2.5,135\nB6,Bay,8.7,5.8,2.8,126"
+  rows = "B5,Bay,8.4,6.1,2.5,135\nB6,Bay,8.7,5.8,2.8,126"
   expect strays_in(bay + rows) == ["B5 9.77 6.38", "B6 7.80 6.38"]
 }
 
 test "a sherd that's too far at first is kept once others have joined" {
-  expect strays_in(bay + "B4,Bay,8.6,4.7,4.4,78\nB6,Bay,8.3,4.4,8.7,82").size == 1
-  expect strays_in(bay + "B4,Bay,8.6,4.7,4.4,78\nB5,Bay,8.2,4.5,5.1,60\nB6,Bay,8.3,4.4,8.7,82")
-    == []
+  expect strays_in(bay + "B6,Bay,8.3,4.4,8.7,82").size == 1
+  expect strays_in(bay + "B5,Bay,8.2,4.5,5.1,60\nB6,Bay,8.3,4.4,8.7,82") == []
 }
 
 test "four sherds are checked, and three are all kept however they differ" {
   wild = "B4,Bay,9.5,3.1,<2.3,<30"
-  expect strays_in(bay + wild) == ["B4 26.93 6.59"]
-  sifted = sift(Survey.parse(bay.replace("B3,Bay", "B3,") + wild).groups[0].sherds)
+  expect strays_in(bay_of_three + wild) == ["B4 26.93 6.59"]
+  sifted = sift(Survey.parse(bay_of_three.replace("B3,Bay", "B3,") + wild).groups[0].sherds)
   expect sifted.kept.size == 3 and sifted.spread is not none and not sifted.is_checked()
 }
 

@@ -1,6 +1,6 @@
 import ./axes { NoAxes }
 import ./distances
-import ./samples { bay_and_ridge, study_of, valley }
+import ./samples { bay, bay_and_ridge, bay_and_ridge_sherds, study_of, valley }
 
 fn lines_of(text: Str) -> List<Text> { render(study_of(text)).lines()[1..].map(line => copy line) }
 
@@ -12,7 +12,7 @@ test "a slipped decimal point leaves little, and a workshop that isn't measured 
     Q1,Quay,9.1,3.0,7.5,45
     Q2,Quay,9.3,3.2,8.1,41
     """
-  expect lines_of(bay_and_ridge.cut_text("jug").0 + added) == [
+  expect lines_of(bay_and_ridge_sherds + added) == [
     "cup,Ridge,28.53,4.58,Fe,45,5.7,6.2,6.76",
     "cup,Bay,33.81,4.58,Fe,45,4.3,4.7,0.14",
     "lid,Ridge,26.86,4.58,Ni,1200,118,140,0.07",
@@ -34,7 +34,7 @@ test "a tie goes to the first element by name" {
 }
 
 test "a fragment that matches every workshop has no rows" {
-  expect lines_of(bay_and_ridge.cut_text("R1").0 + "jug,,8.3,4.5,4.0,84").is_empty()
+  expect lines_of(bay + "jug,,8.3,4.5,4.0,84").is_empty()
 }
 
 test "a lookalike has a row" {
