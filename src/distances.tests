@@ -1,3 +1,4 @@
+import ./generated { Line, Pick, file_of, sample_name }
 import ./samples { study_of, valley }
 
 test "the distances from Red Quarry are shown to rest on its substituted Cs" {
@@ -37,38 +38,35 @@ test "substituted elements are named once each, and apart, even with too few she
 // These are in the order of their names. The file's columns are in the opposite one.
 const elements: List<Text> = ["Al %", "Cs ppm", "Ni, total", "Zr"]
 
-table Origin | cell: Str {
-  bay        | "Bay"
-  cove       | "Cove"
-  ridge      | "Ridge"
-  fragment   | ""
-}
+// Bay's first three sherds are enough to give the plot its axes.
+const start = """
+  sample,workshop,Zr,"Ni, total",Cs ppm,Al %
+  a,Bay,3,1,1,1
+  b,Bay,1,3,1,1
+  c,Bay,1,1,3,1
 
-data Drawn { origin: Origin, is_below: [Bool; 4] }
+  """
 
-fn names_below(samples: [Drawn]) -> Text {
-  names = List.filled_by(4, index => index).filter(index => samples.any(one => one.is_below[index]))
-  names.map(index => elements[index]).join("|")
+fn names_below(lines: [Line]) -> Text {
+  below = List.filled_by(4, at => at).filter(at => lines.any(line => line.cells[3 - at] == "<2"))
+  below.map(at => elements[at]).join("|")
 }
 
 test "each row names just the elements that are substituted in its fragment and its workshop" (
-  samples: List<Drawn>,
+  samples: List<(Pick, [Bool; 4])>,
 ) {
-  // Bay's first three sherds are enough to give the plot its axes.
-  var text =
-    "sample,workshop,Zr,\"Ni, total\",Cs ppm,Al %\na,Bay,3,1,1,1\nb,Bay,1,3,1,1\nc,Bay,1,1,3,1"
-  for index, sample in samples {
-    cells = sample.is_below.reversed().map(is_below => if is_below { "<2" } else { "2" })
-    text.add("\n{index},{sample.origin.cell},{cells.join(",")}")
-  }
+  lines = samples.map(((pick, flags)) => Line {
+    workshop: pick.among(["Bay", "Cove", "Ridge", ""]),
+    cells: flags.map(is_below => if is_below { "<2" } else { "2" }),
+  })
 
-  study = study_of(text)
+  names = List.filled_by(lines.size, position => sample_name(position))
+  study = study_of(file_of(start, lines))
   rows = csv.rows(render(study), ',')
-  expect rows.size
-    == 1 + samples.count(sample => sample.origin is :fragment) * study.atlas.workshops.size
+  expect rows.size == 1 + lines.count(line => line.workshop == "") * study.atlas.workshops.size
   for row in rows[1..] {
-    fragment = samples[row[0].to_int() else panic("a fragment's name is its position")]
-    sherds = samples.filter(sample => sample.origin.cell == row[1])
+    fragment = lines[names.find(row[0]) else panic("the file has that name")]
+    sherds = lines.filter(line => line.workshop == row[1])
     expect row[5..] == [names_below([fragment]), names_below(sherds)]
   }
 }

@@ -1,4 +1,5 @@
 import ./axes { NoAxes }
+import ./generated { OddRow, odd_file }
 import ./samples { bay_and_ridge, one_stray, row_like, study_of, three_strays, valley }
 
 fn picture_of(text: Str) -> Text { render(study_of(text)) }
@@ -164,36 +165,9 @@ test "with no workshop to measure, fragments are listed as unassigned" {
   expect not picture.contains("most at odds")
 }
 
-// With so few choices, samples often coincide, line up or leave an element constant.
-table OddCell | text: Str {
-  one         | "1"
-  two         | "2"
-  nearly_one  | "1.00001"
-  below       | "<1"
-  huge        | "1e308"
-  tiny        | "<5e-324"
-}
-
-table Origin | text: Str {
-  first      | "A"
-  second     | "B"
-  unknown    | ""
-}
-
-fn odd_file(rows: [(Origin, [OddCell; 4])]) -> Text {
-  var text = "sample,workshop,W,X,Y,Z\n"
-  for index, (origin, cells) in rows {
-    text.add("s{index},{origin.text},{cells.map(cell => cell.text).join(",")}\n")
-  }
-
-  text
-}
-
-test "odd readings are drawn with finite numbers, or refused for a reason" (
-  rows: List<(Origin, [OddCell; 4])>,
-) {
+test "odd readings are drawn with finite numbers, or refused for a reason" (rows: List<OddRow>) {
   picture = picture_of(odd_file(rows)) catch NoAxes(reason) {
-    expect (reason is :too_few_sherds) == (rows.count(row => row.0 is not :unknown) < 3)
+    expect (reason is :too_few_sherds) == (rows.count(row => row.workshop() != "") < 3)
     return
   }
 
@@ -202,7 +176,7 @@ test "odd readings are drawn with finite numbers, or refused for a reason" (
 
 // A distant fragment is pinned 10 pixels from the edge, where it mustn't seem to be in an outline.
 test "the plot is fitted to the sherds, and every outline stays well clear of its edge" (
-  rows: List<(Origin, [OddCell; 4])>,
+  rows: List<OddRow>,
 ) {
   atlas = (study_of(odd_file(rows)) catch NoAxes(_) { return }).atlas
   points = atlas.workshops.flat_map(workshop => workshop.sherds.map(sherd => sherd.point))
@@ -305,14 +279,14 @@ test "a sherd that's moved to any other workshop is boxed, labeled and listed" {
   expect layer(picture, "strays").contains(">{name}: stray in {wrong}, ")
 
   dot = line_with(layer(picture, "sherds"), "<title>{name}:")
-  center = vec2(number_in(dot, "cx"), number_in(dot, "cy"))
+  center = vec2(attribute_of(dot, "cx"), attribute_of(dot, "cy"))
   expect layer(picture, "stray-marks").split_text("<rect")[1..].any(box => {
-    (vec2(number_in(box, "x"), number_in(box, "y")) + vec2(7.0, 7.0) - center).length() < 0.15
+    (vec2(attribute_of(box, "x"), attribute_of(box, "y")) + vec2(7.0, 7.0) - center).length() < 0.15
   })
 }
 
-fn number_in(element: Str, attribute: Str) -> F64 {
-  rest = element.cut_text(" {attribute}='").1 else panic("there's no {attribute}")
+fn attribute_of(element: Str, name: Str) -> F64 {
+  rest = element.cut_text(" {name}='").1 else panic("there's no {name}")
   rest.cut('\'').0.to_float() else panic("it's a number")
 }
 

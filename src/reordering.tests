@@ -3,6 +3,7 @@
 import random
 import ./axes { NoAxes }
 import ./distances
+import ./generated { Line, Pick, file_of }
 import ./picture
 import ./samples { study_of, three_strays, valley }
 import ./screening { Screening }
@@ -110,25 +111,15 @@ table Cell | text: Str {
   below    | "<2"
 }
 
-table Origin | text: Str {
-  bay        | "Bay"
-  bay_upper  | "BAY"
-  cove       | "cove"
-  cove_upper | "Cove"
-  blank      | ""
-  unknown    | "Unknown"
-}
-
 test "reordering a survey that's full of ties changes nothing" (
-  rows: List<(Origin, [Cell; 3])>,
+  rows: List<(Pick, [Cell; 3])>,
   seed: u32,
 ) {
-  var text = "sample,workshop,Fe,Al,al"
-  for index, (origin, cells) in rows {
-    // Names that differ only in case are different samples.
-    name = "{["s", "S"][index % 2]}{index / 2}"
-    text.add("\n{name},{origin.text},{cells.map(cell => cell.text).join(",")}")
-  }
+  lines = rows.map(((pick, cells)) => Line {
+    workshop: pick.among(["Bay", "BAY", "cove", "Cove", "", "Unknown"]),
+    cells: cells.map(cell => cell.text),
+  })
 
+  text = file_of("sample,workshop,Fe,Al,al\n", lines)
   expect outputs_of(shuffled(text, seed)) == outputs_of(text)
 }

@@ -1,3 +1,4 @@
+import ./generated { Line, Pick, file_of }
 import ./samples { bay_and_ridge, bay_of_three, one_stray, three_strays }
 import ./survey { Survey }
 
@@ -53,20 +54,15 @@ test "a stray can match a workshop of three, which is too small to check" {
 
 type Amount = Int where 1 <= it <= 200
 
-table Origin | cell: Str {
-  ridge      | "Ridge"
-  cove       | "Cove"
-  fragment   | ""
-}
-
 test "no fragment or other workshop changes which of Bay's sherds are strays" (
-  others: List<(Origin, [Amount; 4])>,
+  others: List<(Pick, [Amount; 4])>,
 ) {
-  var text = copy three_strays
-  for index, (origin, amounts) in others {
-    text.add("{index},{origin.cell},{amounts.map(amount => "{amount}").join(",")}\n")
-  }
+  lines = others.map(((pick, amounts)) => Line {
+    workshop: pick.among(["Ridge", "Cove", ""]),
+    cells: amounts.map(amount => "{amount}"),
+  })
 
+  text = file_of(three_strays, lines)
   expect rows_of(text).filter(row => row.starts_with("B")).map(row => row.cut_text(",stray,").0)
     == ["B5,Bay,9.77,6.38", "B6,Bay,7.80,6.38"]
 }

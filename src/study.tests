@@ -1,5 +1,6 @@
 import ./axes { NoAxes }
 import ./finding { Verdict }
+import ./generated { Line, Pick, file_of, sample_name }
 import ./samples { one_stray, row_like, study_of, valley }
 
 type Amount = Int where 1 <= it <= 1_000_000
@@ -97,34 +98,28 @@ test "a workshop doesn't keep the spelling of a stray that's set aside" {
   expect Study.setting_aside(text).atlas.workshops[0].name == "Bay"
 }
 
-table Origin | cell: Str {
-  bay        | "Bay"
-  bay_upper  | "BAY"
-  cove       | "Cove"
-  fragment   | ""
-}
-
 // Most readings are close together, so that the few others make strays.
 fn cell_for(amount: u8) -> Text {
   if amount % 16 == 1 { "<900" } else { "{50 + amount % 8}" }
 }
 
-fn file_of(rows: [(Origin, [u8; 3])], blanked: [Text]) -> Text {
-  var text = "sample,workshop,Fe,Al,Cs"
-  for index, (origin, amounts) in rows {
-    workshop = if blanked.has("s{index}") { "" } else { origin.cell }
-    text.add("\ns{index},{workshop},{amounts.map(amount => cell_for(amount)).join(",")}")
+test "setting strays aside gives just what blanking their cells does" (
+  rows: List<(Pick, [u8; 3])>,
+) {
+  header = "sample,workshop,Fe,Al,Cs\n"
+  var lines = rows.map(((pick, amounts)) => Line {
+    workshop: pick.among(["Bay", "BAY", "Cove", ""]),
+    cells: amounts.map(amount => cell_for(amount)),
+  })
+
+  text = file_of(header, lines)
+  found = Screening.of(Survey.parse(text)).strays()
+  stray_names = found.map(((_, stray)) => stray.sample.name)
+  for position in 0..lines.size {
+    if stray_names.has(sample_name(position)) { lines[position].workshop = "" }
   }
 
-  text
-}
-
-test "setting strays aside gives just what blanking their cells does" (
-  rows: List<(Origin, [u8; 3])>,
-) {
-  text = file_of(rows, [])
-  found = Screening.of(Survey.parse(text)).strays()
-  expected = study_of(file_of(rows, found.map(((_, stray)) => stray.sample.name))) catch NoAxes(_) {
+  expected = study_of(file_of(header, lines)) catch NoAxes(_) {
     expect Study.setting_aside(text) fails NoAxes(_)
     return
   }

@@ -1,5 +1,6 @@
 import ./axes { NoAxes }
 import ./distances
+import ./generated { OddRow, odd_file }
 import ./samples { bay, bay_and_ridge, bay_and_ridge_sherds, study_of, valley }
 
 fn lines_of(text: Str) -> List<Text> { render(study_of(text)).lines()[1..].map(line => copy line) }
@@ -50,33 +51,12 @@ test "a detection limit is never passed off as a measured reading" {
     == ["Ridge: Cs <0.2 <3.5 3", "Bay: Cs <0.2 3.6 4.4"]
 }
 
-// With so few choices, samples often coincide, elements often tie, and distances can be huge.
-table OddCell | text: Str {
-  one         | "1"
-  two         | "2"
-  nearly_one  | "1.00001"
-  below       | "<1"
-  huge        | "1e308"
-  tiny        | "<5e-324"
-}
-
-table Origin | text: Str {
-  first      | "A"
-  second     | "B"
-  unknown    | ""
-}
-
 fn number_in(cell: Str) -> F64 { cell.to_float() else panic("{cell} isn't a number") }
 
 test "with odd readings too, each mismatch has a row, and no more remains than its distance" (
-  samples: List<(Origin, [OddCell; 4])>,
+  samples: List<OddRow>,
 ) {
-  var text = "sample,workshop,W,X,Y,Z\n"
-  for index, (origin, cells) in samples {
-    text.add("s{index},{origin.text},{cells.map(cell => cell.text).join(",")}\n")
-  }
-
-  study = study_of(text) catch NoAxes(_) { return }
+  study = study_of(odd_file(samples)) catch NoAxes(_) { return }
   rows = csv.rows(render(study), ',')[1..]
   mismatches =
     csv.rows(distances.render(study), ',').filter(row => row[4] == "no" or row[4] == "lookalike")
