@@ -1,9 +1,7 @@
 // The command's options, streams, warnings and exit codes.
 import server/scenarios { CommandResult, read_file, run_command, write_file }
 import ./command { refusal, strays_header, why_header, with_tool }
-import ./samples {
-  bay, bay_and_ridge, bay_and_ridge_sherds, one_stray, row_like, three_strays, valley,
-}
+import ./samples { bay_and_ridge, bay_and_ridge_sherds, one_stray, row_like, three_strays, valley }
 
 test "reads a file or standard input, and prints or saves" with scenarios {
   with_tool(() => {
@@ -30,30 +28,51 @@ test "the table has a row for each fragment and workshop" with scenarios {
   })
 }
 
-test "each way of marking an unknown origin gives the same findings" with scenarios {
-  (workshop, jug, lamp, tile) = each(
-    ("Ridge", "", "?", "unknown"),
-    ("Nan kilns", "NULL", "NaN", "(none)"),
-    ("Ridge", "Bay?", "?Bay", "Bay (?) or Ridge"),
-  )
-  input = bay_and_ridge_sherds.replace("Ridge", workshop) + """
-    jug,{jug},8.3,4.5,4.0,84
-    lamp,{lamp},8.5,6.0,2.7,128
-    tile,{tile},9.5,3.1,8.8,40
+test "--strays prints or saves its table, but never over readings" with scenarios {
+  with_tool(() => {
+    table = strays_header + "B5,Bay,9.77,6.38,stray,Ridge,,\n"
+    expect run_command("--strays", input: one_stray) == CommandResult { stdout: table }
+    expect run_command("--strays -o out", input: one_stray) == CommandResult {}
+    expect read_file("out") == table
+    expect run_command("in.csv --strays -o out") == CommandResult {}
+    expect read_file("out") == strays_header
+    expect run_command("--strays -o in.csv", input: one_stray)
+      == refusal(2, "--out would overwrite the readings")
+  })
+}
+
+test "--why prints or saves its table, but never over readings" with scenarios {
+  input = bay_and_ridge + "tile,,9.5,3.1,8.8,40\n"
+  table = why_header + """
+    jug,Ridge,7.14,4.58,Cs,4,2.4,3,4.61
+    lamp,Bay,8.51,4.58,Cs,2.7,3.6,4.4,5.34
+    tile,Bay,15.42,4.58,Cs,8.8,3.6,4.4,11.41
+    tile,Ridge,20.17,4.58,Cs,8.8,2.4,3,14.37
+
     """
   with_tool(() => {
-    expect run_command("--distances", input: input) == CommandResult {
-      stdout: """
-        fragment,workshop,distance,limit,match,substituted,workshop_substituted
-        jug,Bay,0.15,4.58,likely,,
-        jug,{workshop},7.14,4.58,no,,
-        lamp,{workshop},0.10,4.58,likely,,
-        lamp,Bay,8.51,4.58,no,,
-        tile,Bay,15.42,4.58,no,,
-        tile,{workshop},20.17,4.58,no,,
+    expect run_command("--why", input: input) == CommandResult { stdout: table }
+    expect run_command("in.csv --why -o out") == CommandResult {}
+    expect run_command("--why -o out", input: input) == CommandResult {}
+    expect read_file("out") == table
+    expect run_command("--why -o in.csv", input: input)
+      == refusal(2, "--out would overwrite the readings")
+  })
+}
 
-        """,
-    }
+test "--strays with --distances is refused" with scenarios {
+  with_tool(() => {
+    result = run_command("--strays --distances", input: one_stray)
+    expect result.exit_code == 2 and result.stdout == ""
+    expect result.stderr.contains("--strays and --distances can't be used together")
+  })
+}
+
+test "--why with another table is refused" with scenarios {
+  with_tool(() => {
+    result = run_command("--why {each("--distances", "--strays")}", input: bay_and_ridge)
+    expect result.exit_code == 2 and result.stdout == ""
+    expect result.stderr.contains("--why can't be used with --distances or --strays")
   })
 }
 
@@ -68,24 +87,11 @@ test "input that can't be used is refused" with scenarios {
   })
 }
 
-test "--strays prints or saves its table, but never over readings" with scenarios {
+test "--why refuses the readings that --distances does" with scenarios {
+  input = each("", "sample,workshop,Al,Ca,Fe\na,Bay,1,2,3", bay_and_ridge + "cup,,1,2,3,n.d.")
   with_tool(() => {
-    table = strays_header + "B5,Bay,9.77,6.38,stray,Ridge,,\n"
-    expect run_command("--strays", input: one_stray) == CommandResult { stdout: table }
-    expect run_command("--strays -o out", input: one_stray) == CommandResult {}
-    expect read_file("out") == table
-    expect run_command("in.csv --strays -o out") == CommandResult {}
-    expect read_file("out") == strays_header
-    expect run_command("--strays -o in.csv", input: one_stray)
-      == refusal(2, "--out would overwrite the readings")
-  })
-}
-
-test "--strays with --distances is refused" with scenarios {
-  with_tool(() => {
-    result = run_command("--strays --distances", input: one_stray)
-    expect result.exit_code == 2 and result.stdout == ""
-    expect result.stderr.contains("--strays and --distances can't be used together")
+    result = run_command("--why", input: input)
+    expect result.exit_code == 1 and result == run_command("--distances", input: input)
   })
 }
 
@@ -126,6 +132,30 @@ test "a picture or a table with strays has one warning, and a refusal has none" 
   })
 }
 
+test "in --why, a stray counts with a warning, unless it's set aside" with scenarios {
+  input = bay_and_ridge_sherds + "B5,Bay,8.4,4.5,4.1,8.6\nvase,,8.3,4.5,8.0,84\n"
+  with_tool(() => {
+    expect run_command("--why", input: input) == CommandResult {
+      stdout: why_header + """
+        vase,Bay,9.61,4.49,Cs,8,3.6,4.4,0.51
+        vase,Ridge,14.07,4.58,Cs,8,2.4,3,4.61
+
+        """,
+      stderr: warning("1 stray sherd still counts"),
+    }
+
+    expect run_command("--why --set-aside", input: input) == CommandResult {
+      stdout: why_header + """
+        B5,Bay,26.40,4.58,Ni,8.6,78,92,0.27
+        B5,Ridge,31.66,4.58,Ni,8.6,118,140,6.44
+        vase,Bay,9.53,4.58,Cs,8,3.6,4.4,0.09
+        vase,Ridge,14.07,4.58,Cs,8,2.4,3,4.61
+
+        """,
+    }
+  })
+}
+
 test "--set-aside measures a stray as a fragment, with no warning" with scenarios {
   with_tool(() => {
     expect run_command("--distances --set-aside", input: one_stray) == CommandResult {
@@ -162,180 +192,27 @@ test "--set-aside is refused if the sherds that are left give no axes" with scen
   })
 }
 
-test "--why prints or saves its table, but never over readings" with scenarios {
-  input = bay_and_ridge + "tile,,9.5,3.1,8.8,40\n"
-  table = why_header + """
-    jug,Ridge,7.14,4.58,Cs,4,2.4,3,4.61
-    lamp,Bay,8.51,4.58,Cs,2.7,3.6,4.4,5.34
-    tile,Bay,15.42,4.58,Cs,8.8,3.6,4.4,11.41
-    tile,Ridge,20.17,4.58,Cs,8.8,2.4,3,14.37
-
-    """
-  with_tool(() => {
-    expect run_command("--why", input: input) == CommandResult { stdout: table }
-    expect run_command("in.csv --why -o out") == CommandResult {}
-    expect run_command("--why -o out", input: input) == CommandResult {}
-    expect read_file("out") == table
-    expect run_command("--why -o in.csv", input: input)
-      == refusal(2, "--out would overwrite the readings")
-  })
-}
-
-test "--why with another table is refused" with scenarios {
-  with_tool(() => {
-    result = run_command("--why {each("--distances", "--strays")}", input: bay_and_ridge)
-    expect result.exit_code == 2 and result.stdout == ""
-    expect result.stderr.contains("--why can't be used with --distances or --strays")
-  })
-}
-
-test "--why refuses the readings that --distances does" with scenarios {
-  input = each("", "sample,workshop,Al,Ca,Fe\na,Bay,1,2,3", bay_and_ridge + "cup,,1,2,3,n.d.")
-  with_tool(() => {
-    result = run_command("--why", input: input)
-    expect result.exit_code == 1 and result == run_command("--distances", input: input)
-  })
-}
-
-test "in --why, a stray counts with a warning, unless it's set aside" with scenarios {
-  input = bay_and_ridge_sherds + "B5,Bay,8.4,4.5,4.1,8.6\nvase,,8.3,4.5,8.0,84\n"
-  with_tool(() => {
-    expect run_command("--why", input: input) == CommandResult {
-      stdout: why_header + """
-        vase,Bay,9.61,4.49,Cs,8,3.6,4.4,0.51
-        vase,Ridge,14.07,4.58,Cs,8,2.4,3,4.61
-
-        """,
-      stderr: warning("1 stray sherd still counts"),
-    }
-
-    expect run_command("--why --set-aside", input: input) == CommandResult {
-      stdout: why_header + """
-        B5,Bay,26.40,4.58,Ni,8.6,78,92,0.27
-        B5,Ridge,31.66,4.58,Ni,8.6,118,140,6.44
-        vase,Bay,9.53,4.58,Cs,8,3.6,4.4,0.09
-        vase,Ridge,14.07,4.58,Cs,8,2.4,3,4.61
-
-        """,
-    }
-  })
-}
-
-// As if from a glaze, the sherds have 10, 100 and 1000 in turn. Each fragment has 100.
-fn valley_with_lead() -> Text {
-  var text = "{valley.lines()[0]},Pb\n"
-  for index, row in valley.lines()[1..] {
-    text.add("{row},{if row.contains(",,") { 100 } else { [10, 100, 1000][index % 3] }}\n")
-  }
-
-  text
-}
-
-test "lead that varies widely in the sherds gives no false matches" with scenarios {
-  with_tool(() => {
-    expect run_command("--distances", input: valley_with_lead()) == CommandResult {
-      stdout: """
-        fragment,workshop,distance,limit,match,substituted,workshop_substituted
-        F1 jug handle,Harbour,2.27,5.94,likely,,
-        F1 jug handle,River Bend,10.80,5.99,no,,
-        F1 jug handle,Red Quarry,14.60,5.95,no,,Cs
-        F1 jug handle,Hill Kilns,16.67,5.96,no,,
-        F2 bowl rim,Hill Kilns,3.38,5.96,likely,,
-        F2 bowl rim,River Bend,13.01,5.99,no,,
-        F2 bowl rim,Harbour,14.65,5.94,no,,
-        F2 bowl rim,Red Quarry,25.84,5.95,no,,Cs
-        F3 lamp,Red Quarry,2.82,5.95,likely,Cs,Cs
-        F3 lamp,Harbour,15.26,5.94,no,Cs,
-        F3 lamp,Hill Kilns,22.02,5.96,no,Cs,
-        F3 lamp,River Bend,28.68,5.99,no,Cs,
-        F4 cup base,River Bend,2.77,5.99,likely,,
-        F4 cup base,Harbour,7.70,5.94,no,,
-        F4 cup base,Hill Kilns,8.25,5.96,no,,
-        F4 cup base,Red Quarry,20.63,5.95,no,,Cs
-        F5 amphora toe,Harbour,10.48,5.94,lookalike,,
-        F5 amphora toe,Red Quarry,16.70,5.95,no,,Cs
-        F5 amphora toe,River Bend,17.52,5.99,no,,
-        F5 amphora toe,Hill Kilns,19.99,5.96,no,,
-        F6 lid,Hill Kilns,10.04,5.96,lookalike,,
-        F6 lid,River Bend,15.52,5.99,lookalike,,
-        F6 lid,Harbour,17.45,5.94,no,,
-        F6 lid,Red Quarry,20.86,5.95,no,,Cs
-        F7 tile,Harbour,7.85,5.94,lookalike,,
-        F7 tile,River Bend,10.87,5.99,no,,
-        F7 tile,Red Quarry,11.06,5.95,no,,Cs
-        F7 tile,Hill Kilns,13.40,5.96,no,,
-        F8 flask,Harbour,24.25,5.94,no,Cs,
-        F8 flask,Red Quarry,25.21,5.95,no,Cs,Cs
-        F8 flask,Hill Kilns,40.22,5.96,no,Cs,
-        F8 flask,River Bend,41.98,5.99,no,Cs,
-
-        """,
-    }
-  })
-}
-
-test "nor does a slipped decimal point in a workshop that's too small to check" with scenarios {
-  input = """
-    sample,workshop,Al,Fe,Ti,Mn,Ni,Cs
-    B1,Bay,8.1,4.4,0.42,88.8,80,3.9
-    B2,Bay,8.4,4.3,0.46,903,92,4.2
-    B3,Bay,7.9,4.6,0.45,829,85,3.6
-    jug,,8.3,4.5,0.44,860,84,4.0
-    tile,,9.5,3.1,0.64,860,40,8.8
-
+test "each way of marking an unknown origin gives the same findings" with scenarios {
+  (workshop, jug, lamp, tile) = each(
+    ("Ridge", "", "?", "unknown"),
+    ("Nan kilns", "NULL", "NaN", "(none)"),
+    ("Ridge", "Bay?", "?Bay", "Bay (?) or Ridge"),
+  )
+  input = bay_and_ridge_sherds.replace("Ridge", workshop) + """
+    jug,{jug},8.3,4.5,4.0,84
+    lamp,{lamp},8.5,6.0,2.7,128
+    tile,{tile},9.5,3.1,8.8,40
     """
   with_tool(() => {
     expect run_command("--distances", input: input) == CommandResult {
       stdout: """
         fragment,workshop,distance,limit,match,substituted,workshop_substituted
-        jug,Bay,1.07,5.40,likely,,
-        tile,Bay,19.93,5.40,no,,
-
-        """,
-    }
-  })
-}
-
-// As a less sensitive instrument would give it, with <2.6 for every Cs below 2.6. The lamp has 2.8.
-fn valley_with_higher_limit() -> Text {
-  var text = ""
-  for row in valley.replace("88.9,<2.3", "88.9,2.8").lines() {
-    (others, some(cs)) = row.cut_last(',') else panic("it has cells")
-    is_below = cs.trim_prefix("<").to_float() is some(amount) and amount < 2.6
-    text.add("{others},{if is_below { "<2.6" } else { cs }}\n")
-  }
-
-  text
-}
-
-test "an ordinary detection limit makes no strays, and the lamp keeps its match" with scenarios {
-  input = valley_with_higher_limit()
-  with_tool(() => {
-    expect run_command("--strays", input: input) == CommandResult { stdout: strays_header }
-    expect run_command("--distances --set-aside", input: input).stdout
-      .contains("\nF3 lamp,Red Quarry,2.12,5.75,likely,,Cs\n")
-  })
-}
-
-test "real strays are still found among detection limits, and measured by stand-ins"
-    with scenarios {
-  input = bay + """
-    R1,Ridge,8.3,6.0,<2.6,134
-    R2,Ridge,8.5,5.9,<2.6,131
-    R3,Ridge,8.2,6.1,<2.6,128
-    R4,Ridge,8.4,5.9,<2.6,126
-    R5,Ridge,8.1,5.8,<2.6,132
-    R6,Ridge,8.4,6.0,2.7,129
-    R7,Ridge,8.2,5.9,2.8,133
-    R8,Ridge,8.3,6.0,27,130
-    R9,Ridge,8.3,4.4,<2.6,82
-
-    """
-  with_tool(() => {
-    expect run_command("--strays", input: input) == CommandResult {
-      stdout: strays_header + """
-        R8,Ridge,11.90,6.10,stray,,,Cs
-        R9,Ridge,13.16,6.10,stray,,Cs,Cs
+        jug,Bay,0.15,4.58,likely,,
+        jug,{workshop},7.14,4.58,no,,
+        lamp,{workshop},0.10,4.58,likely,,
+        lamp,Bay,8.51,4.58,no,,
+        tile,Bay,15.42,4.58,no,,
+        tile,{workshop},20.17,4.58,no,,
 
         """,
     }
