@@ -374,35 +374,36 @@ def layers_of(picture):
     return {group.get("id"): group for group in ElementTree.fromstring(picture)}
 
 
+def rows_of(table):
+    return list(csv.DictReader(table.splitlines()))
+
+
+def check_study(samples, studied, *options):
+    """With these options, the picture, --distances and --why show `studied`. Returns the layers and the ring count."""
+    layers = layers_of(run(samples, *options))
+    rows = rows_of(run(samples, *options, "--distances"))
+    why_rows = rows_of(run(samples, *options, "--why"))
+    check_places(studied, layers)
+    check_distances(studied, rows)
+    check_ledger(layers, rows)
+    check_why(studied, rows, why_rows)
+    check_hints(layers, rows, why_rows)
+    return layers, check_rings(studied, layers, rows)
+
+
 def check_set_aside(samples):
     """With --set-aside, all is as if the strays' workshop cells were blank."""
     blanked = with_strays_blanked(samples)
-    layers = layers_of(run(samples, "--set-aside"))
-    table = run(samples, "--set-aside", "--distances")
-    rows = list(csv.DictReader(table.splitlines()))
-    check_places(blanked, layers)
-    check_distances(blanked, rows)
-    check_ledger(layers, rows)
-    check_rings(blanked, layers, rows)
-    why_rows = list(csv.DictReader(run(samples, "--set-aside", "--why").splitlines()))
-    check_why(blanked, rows, why_rows)
-    check_hints(layers, rows, why_rows)
-    assert table == run(blanked, "--distances")
+    check_study(samples, blanked, "--set-aside")
+    assert run(samples, "--set-aside", "--distances") == run(blanked, "--distances")
 
 
 def check(samples):
     """Returns how many fragments are ringed."""
-    layers = layers_of(run(samples))
-    rows = list(csv.DictReader(run(samples, "--distances").splitlines()))
-    check_places(samples, layers)
-    check_distances(samples, rows)
-    check_ledger(layers, rows)
-    why_rows = list(csv.DictReader(run(samples, "--why").splitlines()))
-    check_why(samples, rows, why_rows)
-    check_hints(layers, rows, why_rows)
-    check_strays(samples, list(csv.DictReader(run(samples, "--strays").splitlines())))
+    layers, rings = check_study(samples, samples)
+    check_strays(samples, rows_of(run(samples, "--strays")))
     assert len(layers.get("stray-marks", [])) == len(strays_in(samples))
-    return check_rings(samples, layers, rows)
+    return rings
 
 
 # These are from the tables.
