@@ -3,6 +3,9 @@ import server/scenarios { CommandResult }
 import ./main
 import ./samples { valley }
 
+pub const distances_header =
+  "fragment,workshop,distance,limit,match,substituted,workshop_substituted\n"
+
 pub const strays_header =
   "sherd,workshop,distance,limit,status,likely,substituted,workshop_substituted\n"
 

@@ -1,7 +1,9 @@
 // The command's options, streams, warnings and exit codes.
 import server/scenarios { CommandResult, read_file, run_command, write_file }
-import ./command { refusal, strays_header, why_header, with_tool }
-import ./samples { bay_and_ridge, bay_and_ridge_sherds, one_stray, row_like, three_strays, valley }
+import ./command { distances_header, refusal, strays_header, why_header, with_tool }
+import ./samples {
+  bay, bay_and_ridge, bay_and_ridge_sherds, one_stray, row_like, three_strays, valley,
+}
 
 test "reads a file or standard input, and prints or saves" with scenarios {
   with_tool(() => {
@@ -60,6 +62,33 @@ test "--why prints or saves its table, but never over readings" with scenarios {
   })
 }
 
+test "a spreadsheet's export is read, and a name with a comma is quoted" with scenarios {
+  input = "\u{feff}" + """
+    ,,,,,
+    Sample,Workshop,Ni,Cs,Fe,Al
+    "pit 4, rim",N/A, 84 ,4.0,4.5,8.3
+    ,,,,,
+    B4,bay,78,4.4,4.7,8.6
+    B3,Bay,85,3.6,4.6,7.9
+    B2, BAY ,92,4.2,4.3,8.4
+    B1,Bay,80,3.9,4.4,8.1
+
+    """
+  with_tool(() => {
+    expect run_command("--distances", input: input.replace("\n", "\r\n"))
+      == CommandResult { stdout: distances_header + "\"pit 4, rim\",Bay,0.15,4.58,likely,,\n" }
+  })
+}
+
+test "a name that a spreadsheet would run gets an apostrophe" with scenarios {
+  name = each("=F5", "-F5", "+F5", "@F5")
+  row = `"'` + name + `","Bay","0.15","4.58","likely","",""`
+  with_tool(() => {
+    expect run_command("--distances", input: bay + "{name},,8.3,4.5,4.0,84\n")
+      == CommandResult { stdout: "{distances_header}{row}\n" }
+  })
+}
+
 test "--strays with --distances is refused" with scenarios {
   with_tool(() => {
     result = run_command("--strays --distances", input: one_stray)
@@ -87,6 +116,15 @@ test "input that can't be used is refused" with scenarios {
   })
 }
 
+test "a bad row is refused, with its line" with scenarios {
+  with_tool(() => {
+    expect run_command("", input: bay + "jug,,8.3,4.5,n.d.,84\n")
+      == refusal(1, "line 6: Cs is \"n.d.\", not a number above 0 or a limit such as <0.5")
+    expect run_command("--why", input: bay + "B2,,8.3,4.5,4.0,84\n")
+      == refusal(1, "line 6: B2 is already on line 3")
+  })
+}
+
 test "--why refuses the readings that --distances does" with scenarios {
   input = each("", "sample,workshop,Al,Ca,Fe\na,Bay,1,2,3", bay_and_ridge + "cup,,1,2,3,n.d.")
   with_tool(() => {
@@ -102,13 +140,30 @@ test "--strays needs no axes" with scenarios {
   })
 }
 
+test "two sherds are listed by --strays, but give --distances no axes" with scenarios {
+  input = """
+    sample,workshop,Al,Fe,Cs,Ni
+    B1,Bay,8.1,4.4,3.9,80
+    B2,Bay,8.4,4.3,<4,92
+    jug,,8.3,4.5,4.0,84
+
+    """
+  with_tool(() => {
+    expect run_command("--strays", input: input) == CommandResult {
+      stdout: strays_header + "B1,Bay,,,too few sherds,,,Cs\nB2,Bay,,,too few sherds,,Cs,Cs\n",
+    }
+
+    expect run_command("--distances", input: input)
+      == refusal(1, "at least 3 samples of known origin are needed to find two axes")
+  })
+}
+
 fn warning(strays: Str) -> Text { "clay-biplot: {strays}; see --strays and --set-aside\n" }
 
 test "a stray still counts in the distances, with a warning" with scenarios {
   with_tool(() => {
     expect run_command("--distances", input: one_stray) == CommandResult {
-      stdout: """
-        fragment,workshop,distance,limit,match,substituted,workshop_substituted
+      stdout: distances_header + """
         jug,Bay,0.52,4.49,likely,,
         jug,Ridge,7.14,4.58,no,,
         lamp,Ridge,0.10,4.58,likely,,
@@ -159,8 +214,7 @@ test "in --why, a stray counts with a warning, unless it's set aside" with scena
 test "--set-aside measures a stray as a fragment, with no warning" with scenarios {
   with_tool(() => {
     expect run_command("--distances --set-aside", input: one_stray) == CommandResult {
-      stdout: """
-        fragment,workshop,distance,limit,match,substituted,workshop_substituted
+      stdout: distances_header + """
         B5,Ridge,0.98,4.58,likely,,
         B5,Bay,9.77,4.58,no,,
         jug,Bay,0.15,4.58,likely,,
@@ -172,6 +226,26 @@ test "--set-aside measures a stray as a fragment, with no warning" with scenario
     }
 
     expect run_command("--set-aside -o out", input: one_stray) == CommandResult {}
+  })
+}
+
+test "a stray that's set aside takes its spelling and its substitutes with it" with scenarios {
+  input = bay_and_ridge_sherds + "A5,BAY,8.4,6.1,<2.8,135\njug,,8.3,4.5,4.0,84\n"
+  with_tool(() => {
+    expect run_command("--distances", input: input) == CommandResult {
+      stdout: distances_header + "jug,BAY,0.53,4.49,likely,,Cs\njug,Ridge,7.14,4.58,no,,\n",
+      stderr: warning("1 stray sherd still counts"),
+    }
+
+    expect run_command("--distances --set-aside", input: input) == CommandResult {
+      stdout: distances_header + """
+        A5,Ridge,4.38,4.58,likely,Cs,
+        A5,Bay,13.50,4.58,no,Cs,
+        jug,Bay,0.15,4.58,likely,,
+        jug,Ridge,7.14,4.58,no,,
+
+        """,
+    }
   })
 }
 
@@ -205,8 +279,7 @@ test "each way of marking an unknown origin gives the same findings" with scenar
     """
   with_tool(() => {
     expect run_command("--distances", input: input) == CommandResult {
-      stdout: """
-        fragment,workshop,distance,limit,match,substituted,workshop_substituted
+      stdout: distances_header + """
         jug,Bay,0.15,4.58,likely,,
         jug,{workshop},7.14,4.58,no,,
         lamp,{workshop},0.10,4.58,likely,,
@@ -238,8 +311,7 @@ test "Turkish and Greek names in capitals make no second workshop" with scenario
     """
   with_tool(() => {
     expect run_command("--distances", input: input) == CommandResult {
-      stdout: """
-        fragment,workshop,distance,limit,match,substituted,workshop_substituted
+      stdout: distances_header + """
         jug,İznik,0.67,4.73,likely,,
         jug,Sarıkaya,14.79,4.73,no,,
         jug,Κνωσός,30.48,4.73,no,,

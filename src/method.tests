@@ -1,6 +1,6 @@
 // Worked cases of METHOD.md on awkward readings, run through the whole command.
 import server/scenarios { CommandResult, run_command }
-import ./command { strays_header, with_tool }
+import ./command { distances_header, strays_header, with_tool }
 import ./samples { bay, valley }
 
 // As if from a glaze, the sherds have 10, 100 and 1000 in turn. Each fragment has 100.
@@ -16,8 +16,7 @@ fn valley_with_lead() -> Text {
 test "lead that varies widely in the sherds gives no false matches" with scenarios {
   with_tool(() => {
     expect run_command("--distances", input: valley_with_lead()) == CommandResult {
-      stdout: """
-        fragment,workshop,distance,limit,match,substituted,workshop_substituted
+      stdout: distances_header + """
         F1 jug handle,Harbour,2.27,5.94,likely,,
         F1 jug handle,River Bend,10.80,5.99,no,,
         F1 jug handle,Red Quarry,14.60,5.95,no,,Cs
@@ -68,8 +67,7 @@ test "nor does a slipped decimal point in a workshop that's too small to check" 
     """
   with_tool(() => {
     expect run_command("--distances", input: input) == CommandResult {
-      stdout: """
-        fragment,workshop,distance,limit,match,substituted,workshop_substituted
+      stdout: distances_header + """
         jug,Bay,1.07,5.40,likely,,
         tile,Bay,19.93,5.40,no,,
 

@@ -269,6 +269,14 @@ test "strays that are set aside are drawn as fragments, and the page says where 
   expect not picture_of(three_strays).contains("set aside")
 }
 
+test "a stray's workshop is spelled as it is on the plot, whether or not the stray is set aside" {
+  text = one_stray.replace("B5,Bay", "A5,BAY")
+  expect picture_of(text).contains(">A5: stray in BAY, likely Ridge<")
+  aside = render(Study.setting_aside(text))
+  expect aside.contains("<title>A5: likely Ridge; set aside from Bay</title>")
+  expect not aside.contains("BAY")
+}
+
 test "a sherd that's moved to any other workshop is boxed, labeled and listed" {
   row = valley.lines()[each(1..58)]
   [name, workshop, ..] = row.split(',').list() else panic("it has cells")
