@@ -12,11 +12,20 @@ pub data Sherd { sample: Sample, point: Point }
 // What a workshop covers on the plot, and what it covers in all the elements.
 pub data Territory { outline: Outline, spread: Spread }
 
-// A workshop with too few sherds to measure has no territory.
-pub data Workshop { name: Text, sherds: List<Sherd>, territory: Territory? }
+// `key` is its group's. A workshop with too few sherds to measure has no territory.
+pub data Workshop { name: Text, key: Text, sherds: List<Sherd>, territory: Territory? }
 
 // `low` and `high` are opposite corners of the smallest box that holds every sherd.
-pub data Atlas { axes: Axes, workshops: List<Workshop>, low: Point, high: Point }
+pub type Atlas {
+  pub readonly axes: Axes,
+  pub readonly workshops: List<Workshop>,
+  pub readonly low: Point,
+  pub readonly high: Point,
+  positions: Map<Text, Int>,
+}
+  claim every key, position in @positions {
+    0 <= position < @workshops.size and @workshops[position].key == key
+  }
 
 pub fn Atlas.fit(groups: [Group]) -> Atlas {
   // Each group becomes a workshop, and its sherds are placed on the same axes as the fragments.
@@ -45,7 +54,16 @@ pub fn Atlas.fit(groups: [Group]) -> Atlas {
 
   margin = margin_share * (high - low).max_abs_component()
   workshops = groups.map(group => place_workshop(group, axes, margin))
-  Atlas { axes, workshops, low, high }
+  var positions = Map<Text, Int>()
+  for position, workshop in workshops { positions[workshop.key] = position }
+  Atlas { axes, workshops, low, high, positions }
+}
+
+// Where the workshop that has this key is in `workshops`.
+pub fn Atlas.position_of(self, key: Str) -> Int {
+  claim @workshops[result].key == key
+
+  @positions.get(key) else panic("setting strays aside never removes a workshop")
 }
 
 spec fn is_outside(point: Point, low: Point, high: Point) -> Bool {
@@ -54,6 +72,7 @@ spec fn is_outside(point: Point, low: Point, high: Point) -> Bool {
 
 spec fn is_placed(workshop: Workshop, group: Group, axes: Axes) -> Bool {
   workshop.name == group.name
+    and workshop.key == group.key
     and (workshop.territory is none) == (group.sherds.size < 3)
     and workshop.sherds.size == group.sherds.size
     and every index, sherd in workshop.sherds {
@@ -71,5 +90,5 @@ fn place_workshop(group: Group, axes: Axes, margin: F64) -> Workshop {
     spread,
   })
 
-  Workshop { name: group.name, sherds, territory }
+  Workshop { name: group.name, key: group.key, sherds, territory }
 }

@@ -83,7 +83,7 @@ pub fn warning(study: Study, finding: Finding) -> Text {
 pub fn remarks(study: Study, finding: Finding, view: Frame) -> Text {
   pinned = if place(finding, view).is_pinned { "; off the plot" } else { "" }
   former = study.set_aside.get(finding.sample.name)
-  origin = former.map(index => "; set aside from {study.atlas.workshops[index].name}") else ""
+  origin = former.map(key => "; set aside from {study.workshop_name(key)}") else ""
   origin + pinned + plot.substitution_note(study, finding.sample)
 }
 

@@ -63,7 +63,7 @@ fn symbol(entry: Entry, at: Pixel) -> Html {
 // The entries that only some surveys need. Each symbol is drawn around (0, 0).
 fn notes(study: Study) -> List<(Html, Text)> {
   var entries = List<(Html, Text)>()
-  if not study.counted_strays().is_empty() {
+  if not study.counted_strays.is_empty() {
     boxed: Html =
       "{marks.stray_box(vec2(0.0, 0.0))}{marks.dot(vec2(0.0, 0.0), marks.workshop_color(0), false)}"
     entries.push((boxed, "Stray sherd: it doesn't fit the rest of its workshop, but still counts"))
@@ -84,20 +84,11 @@ fn notes(study: Study) -> List<(Html, Text)> {
     entries.push((marks.dot(vec2(0.0, 0.0), marks.workshop_color(index), false), words))
   }
 
-  unchecked = unchecked_workshops(study)
+  unchecked = study.screening.unchecked_workshops()
   if not unchecked.is_empty() {
     words = "Fewer than {strays.min_sherds} sherds, so too small to check for strays: {unchecked.join(", ")}"
     entries.push(("", words))
   }
 
   entries
-}
-
-fn unchecked_workshops(study: Study) -> List<Text> {
-  var names = List<Text>()
-  for index, sifted in study.screening.workshops {
-    if not sifted.is_checked() { names.push(study.atlas.workshops[index].name) }
-  }
-
-  names
 }

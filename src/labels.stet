@@ -10,8 +10,8 @@ import ./lettering { line_height }
 import ./marks
 import ./outline
 import ./plot
+import ./screening { WorkshopStray }
 import ./stray_list
-import ./strays { Stray }
 import ./study { Study }
 
 const max_label_width = 230.0
@@ -67,8 +67,8 @@ fn space_around_symbols(study: Study, view: Frame) -> LabelSpace {
     }
   }
 
-  for (_, stray) in study.counted_strays() {
-    space.reserve(Area.around(stray_list.place(study, stray, view), vec2(15.0, 15.0)), :light)
+  for found in study.counted_strays {
+    space.reserve(Area.around(stray_list.place(study, found.stray, view), vec2(15.0, 15.0)), :light)
   }
 
   for finding in study.findings {
@@ -96,9 +96,7 @@ fn labels_by_priority(study: Study, view: Frame) -> List<Label> {
     })
   }
 
-  for (workshop, stray) in study.counted_strays() {
-    labels.push(stray_label(study, workshop, stray, view))
-  }
+  for found in study.counted_strays { labels.push(stray_label(study, found, view)) }
 
   // Findings that could mislead come first, and those that say least come last.
   ranked = study.findings.sorted_by(finding => {
@@ -121,13 +119,13 @@ fn workshop_target(workshop: Workshop, view: Frame) -> Target {
   Target { center: view.pixel(outermost.point), radius, heading: frame.flipped(outermost.point) }
 }
 
-fn stray_label(study: Study, workshop: Int, stray: Stray, view: Frame) -> Label {
-  center = stray_list.place(study, stray, view)
-  color = marks.workshop_color(workshop)
+fn stray_label(study: Study, found: WorkshopStray, view: Frame) -> Label {
+  center = stray_list.place(study, found.stray, view)
+  color = stray_list.color(study, found)
   Label {
     target: Target { center, radius: 10.0, heading: vec2(1.0, 0.0) },
-    name: lines_of(stray.sample.name, color),
-    finding: lines_of("stray in {study.atlas.workshops[workshop].name}", color),
+    name: lines_of(found.stray.sample.name, color),
+    finding: lines_of("stray in {study.workshop_name(found.workshop_key)}", color),
   }
 }
 

@@ -117,11 +117,12 @@ pub fn draw_entry(
 // Names each workshop that the fragment matches and that has strays, or is empty if none has.
 fn caution(study: Study, finding: Finding) -> Text {
   var words = ""
-  for workshop in finding.workshops(:likely) {
+  for position in finding.workshops(:likely) {
+    workshop = study.atlas.workshops[position]
     count = study.strays_counted_in(workshop)
     if count == 0 { continue }
     strays = count.with_noun("stray sherd", "stray sherds")
-    words.add("; matches {study.atlas.workshops[workshop].name}, which has {strays}")
+    words.add("; matches {workshop.name}, which has {strays}")
   }
 
   words

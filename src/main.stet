@@ -86,7 +86,7 @@ fn run(options: Options) {
   // Nothing that strays count in is printed or saved until a warning has said how many there are.
   claim before io.save_or_print(_, _) {
     every Study.of(_) returned study {
-      count = study.screening.workshops.sum(workshop => workshop.strays.size)
+      count = study.screening.workshops.sum(workshop => workshop.sifted.strays.size)
       count == 0 or any warn_of_strays(told) returned _ { told == count }
     }
   }
@@ -123,7 +123,7 @@ fn make_output(options: Options, readings: Str) -> Output {
     picture.render(study)
   }
 
-  Output { text, counted_strays: study.counted_strays().size }
+  Output { text, counted_strays: study.counted_strays.size }
 }
 
 fn save(options: Options, output: Output) {

@@ -5,6 +5,7 @@ import ./frame { Frame, Pixel }
 import ./ledger
 import ./marks { Section }
 import ./plot
+import ./screening { WorkshopStray }
 import ./strays { Stray }
 import ./study { Study }
 
@@ -15,15 +16,19 @@ pub fn place(study: Study, stray: Stray, view: Frame) -> Pixel {
   view.pixel(study.atlas.axes.flatten(stray.sample.log_ratios()))
 }
 
+pub fn color(study: Study, found: WorkshopStray) -> Text {
+  marks.workshop_color(study.atlas.position_of(found.workshop_key))
+}
+
 pub fn draw_marks(study: Study, view: Frame) -> Html {
-  boxes = study.counted_strays().map(((_, stray)) => marks.stray_box(place(study, stray, view)))
+  boxes = study.counted_strays.map(found => marks.stray_box(place(study, found.stray, view)))
   if boxes.is_empty() { "" } else { "<g id='stray-marks'>{boxes}</g>" }
 }
 
 pub fn draw(study: Study, top: F64) -> Section {
   var rows = List<Html>(), bottom = top + heading_height
-  for (workshop, stray) in study.counted_strays() {
-    row = draw_row(study, workshop, stray, bottom)
+  for found in study.counted_strays {
+    row = draw_row(study, found, bottom)
     rows.push(row.drawn)
     bottom = row.bottom
   }
@@ -37,16 +42,15 @@ pub fn draw(study: Study, top: F64) -> Section {
   }
 }
 
-fn draw_row(study: Study, workshop: Int, stray: Stray, top: F64) -> Section {
-  workshops = study.atlas.workshops
-  likely = study.screening.likely_workshops(stray.sample).map(index => workshops[index].name)
+fn draw_row(study: Study, found: WorkshopStray, top: F64) -> Section {
+  stray = found.stray
+  likely = study.screening.likely_workshops(stray.sample)
   finding = if likely.is_empty() { "matches no workshop" } else { "likely {likely.join(" or ")}" }
-  summary = "{stray.sample.name}: stray in {workshops[workshop].name}, {finding}"
+  summary = "{stray.sample.name}: stray in {study.workshop_name(found.workshop_key)}, {finding}"
   details = "At {stray.distance.to_fixed(2)} from the kept sherds "
     + "(99% limit {stray.limit.to_fixed(2)}){plot.substitution_note(study, stray.sample)}"
 
-  color = marks.workshop_color(workshop)
   ledger.draw_entry(summary, details, top, frame.right, at => {
-    "{marks.stray_box(at)}{marks.dot(at, color, stray.sample.has_substitutes())}"
+    "{marks.stray_box(at)}{marks.dot(at, color(study, found), stray.sample.has_substitutes())}"
   })
 }

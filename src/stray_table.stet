@@ -1,6 +1,6 @@
 // Every stray, and every sherd that couldn't be checked, as CSV.
 import csv
-import ./screening { Screening }
+import ./screening { Screened, Screening }
 import ./survey
 
 const header: List<Text> = [
@@ -10,7 +10,7 @@ const header: List<Text> = [
 
 pub fn render(screening: Screening) -> Text {
   var rows = List<List<Text>>()
-  for workshop in 0..screening.workshops.size { rows.append(rows_for(screening, workshop)) }
+  for workshop in screening.workshops { rows.append(rows_for(screening, workshop)) }
   rows.sort_by(row => row[0][..])
 
   var writer = csv.Writer.for_people(',', line_ending: :lf)
@@ -19,9 +19,9 @@ pub fn render(screening: Screening) -> Text {
   writer.take_text()
 }
 
-fn rows_for(screening: Screening, workshop: Int) -> List<List<Text>> {
+fn rows_for(screening: Screening, workshop: Screened) -> List<List<Text>> {
   // There's a row for each of the workshop's strays, or if it wasn't checked, for each sherd.
-  spec checked = screening.workshops[workshop]
+  spec checked = workshop.sifted
   spec listed = if checked.is_checked() {
     checked.strays.map(stray => stray.sample)
   } else {
@@ -32,7 +32,7 @@ fn rows_for(screening: Screening, workshop: Int) -> List<List<Text>> {
   claim every index, row in result {
     row.size == header.size
       and row[0] == listed[index].name
-      and row[1] == screening.names[workshop]
+      and row[1] == workshop.name
       and (row[4] == "stray") == checked.is_checked()
       and row[6] == substituted_cell(screening, [listed[index]])
       and row[7] == substituted_cell(screening, checked.kept)
@@ -44,13 +44,12 @@ fn rows_for(screening: Screening, workshop: Int) -> List<List<Text>> {
     }
   }
 
-  name = screening.names[workshop]
-  sifted = screening.workshops[workshop]
+  sifted = workshop.sifted
   in_kept = substituted_cell(screening, sifted.kept)
   if not sifted.is_checked() {
     return sifted.kept.map(sherd => [
       sherd.name,
-      name,
+      workshop.name,
       "",
       "",
       "too few sherds",
@@ -62,11 +61,11 @@ fn rows_for(screening: Screening, workshop: Int) -> List<List<Text>> {
 
   sifted.strays.map(stray => [
     stray.sample.name,
-    name,
+    workshop.name,
     stray.distance.to_fixed(2),
     stray.limit.to_fixed(2),
     "stray",
-    screening.likely_workshops(stray.sample).map(likely => screening.names[likely]).join("|"),
+    screening.likely_workshops(stray.sample).join("|"),
     substituted_cell(screening, [stray.sample]),
     in_kept,
   ])

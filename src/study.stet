@@ -1,19 +1,18 @@
 // The whole analysis of a survey, which the picture, --distances and --why all show.
 import ./atlas { Atlas, Workshop }
 import ./finding { Finding }
-import ./screening { Screening }
+import ./screening { Screening, WorkshopStray }
 import ./sheet { Sheet }
-import ./strays { Stray }
 import ./survey { Sample, Survey }
 
-// `screening` is of the file as given, and its workshops are in the same order as the atlas's.
-// `set_aside` is empty unless the strays were made fragments, and then gives each one's workshop.
 pub data Study {
   elements: List<Text>,
   atlas: Atlas,
   findings: List<Finding>,
-  screening: Screening,
-  set_aside: Map<Text, Int>,
+  screening: Screening,  // Of the file as given, before anything is set aside.
+  counted_strays: List<WorkshopStray> = [],  // The strays that are among the atlas's sherds.
+  stray_counts: Map<Text, Int> = Map(),  // How many of those a workshop has, by its key.
+  set_aside: Map<Text, Text> = Map(),  // The workshop's key for each stray that's now a fragment.
 }
 
 // Strays count like any other sherds.
@@ -30,8 +29,12 @@ pub fn Study.of(survey: Survey) -> Study {
 
   claim if succeeds { result.set_aside.is_empty() }
   claim if succeeds { identical(result.screening, Screening.of(survey)) }
+  claim if succeeds { identical(result.counted_strays, result.screening.strays()) }
 
-  Study.new(survey, Screening.of(survey), Map())
+  var study = Study.new(survey, Screening.of(survey))
+  study.counted_strays = study.screening.strays()
+  for found in study.counted_strays { study.stray_counts.increment(found.workshop_key) }
+  study
 }
 
 // Studies the file as if the strays' workshop cells were blank. Moving them within the survey
@@ -41,6 +44,7 @@ pub fn Study.setting_aside(text: Str) -> Study {
     identical(result.screening, Screening.of(Survey.of(Sheet.parse(text))))
   }
 
+  claim if succeeds { result.counted_strays.is_empty() }
   claim if succeeds {
     every name: Text {
       result.set_aside.has(name) == result.screening.is_stray(name)
@@ -59,23 +63,25 @@ pub fn Study.setting_aside(text: Str) -> Study {
 
   sheet = Sheet.parse(text)
   screening = Screening.of(Survey.of(sheet))
-  set_aside = Map.of(screening.strays(), ((workshop, stray)) => (stray.sample.name, workshop))
-  Study.new(Survey.of(sheet.blanking(Set.of(set_aside.keys()))), screening, set_aside)
+  set_aside = Map.of(screening.strays(), found => (found.stray.sample.name, found.workshop_key))
+  var study = Study.new(Survey.of(sheet.blanking(Set.of(set_aside.keys()))), screening)
+  study.set_aside = set_aside
+  study
 }
 
-fn Study.new(survey: Survey, take screening: Screening, take set_aside: Map<Text, Int>) -> Study {
+fn Study.new(survey: Survey, take screening: Screening) -> Study {
   atlas = Atlas.fit(survey.groups)
   findings = survey.fragments.map(fragment => Finding.of(fragment, atlas))
-  Study { elements: survey.elements, atlas, findings, screening, set_aside }
+  Study { elements: survey.elements, atlas, findings, screening }
 }
 
-// The strays that are among the atlas's sherds, each with its workshop's position.
-pub fn Study.counted_strays(self) -> List<(Int, Stray)> {
-  if @set_aside.is_empty() { @screening.strays() } else { [] }
+pub fn Study.strays_counted_in(self, workshop: Workshop) -> Int {
+  @stray_counts.get(workshop.key) else 0
 }
 
-pub fn Study.strays_counted_in(self, workshop: Int) -> Int {
-  if @set_aside.is_empty() { @screening.workshops[workshop].strays.size } else { 0 }
+// The name that the atlas gives the workshop that has this key.
+pub fn Study.workshop_name(self, key: Str) -> Text {
+  @atlas.workshops[@atlas.position_of(key)].name
 }
 
 pub fn Study.substituted_elements(self, sample: Sample) -> List<Text> {

@@ -114,7 +114,7 @@ test "setting strays aside gives just what blanking their cells does" (
 
   text = file_of(header, lines)
   found = Screening.of(Survey.parse(text)).strays()
-  stray_names = found.map(((_, stray)) => stray.sample.name)
+  stray_names = found.map(one => one.stray.sample.name)
   for position in 0..lines.size {
     if stray_names.has(sample_name(position)) { lines[position].workshop = "" }
   }
@@ -126,5 +126,5 @@ test "setting strays aside gives just what blanking their cells does" (
 
   study = Study.setting_aside(text)
   expect study.atlas == expected.atlas and study.findings == expected.findings
-  expect study.counted_strays().is_empty() and study.set_aside.size == found.size
+  expect study.counted_strays.is_empty() and study.set_aside.size == found.size
 }
