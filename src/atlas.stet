@@ -15,6 +15,13 @@ pub data Territory { outline: Outline, spread: Spread }
 // `key` is its group's. A workshop with too few sherds to measure has no territory.
 pub data Workshop { name: Text, key: Text, sherds: List<Sherd>, territory: Territory? }
 
+pub fn Workshop.samples(self) -> List<Sample> {
+  claim result.size == @sherds.size
+  claim every index, sherd in @sherds { identical(result[index], sherd.sample) }
+
+  @sherds.map(sherd => sherd.sample)
+}
+
 // `low` and `high` are opposite corners of the smallest box that holds every sherd.
 pub type Atlas {
   pub readonly axes: Axes,

@@ -2,6 +2,7 @@
 import csv
 import ./finding { Finding, Verdict }
 import ./study { Study }
+import ./survey { substituted_in }
 
 const header: List<Text> = [
   "fragment", "workshop", "distance", "limit", "match", "substituted", "workshop_substituted",
@@ -15,7 +16,9 @@ table word_for(verdict: Verdict) -> Str {
 
 // The last cell of each workshop's rows. It's the same for every fragment, so it's worked out once.
 fn workshop_cells(study: Study) -> List<Text> {
-  study.atlas.workshops.map(workshop => study.substituted_in_sherds(workshop).join("|"))
+  study.atlas.workshops.map(
+    workshop => substituted_in(workshop.samples(), study.elements).join("|")
+  )
 }
 
 pub fn render(study: Study) -> Text {
@@ -57,13 +60,14 @@ fn rows_for(study: Study, finding: Finding, last_cells: [Text]) -> List<List<Tex
   claim every row in result {
     row.size == header.size
       and row[0] == finding.sample.name
-      and row[5] == study.substituted_elements(finding.sample).join("|")
+      and row[5] == substituted_in([finding.sample], study.elements).join("|")
   }
 
   // Each row ends with the substituted elements of the workshop that it names.
   claim every row in result {
     any workshop in workshops {
-      row[1] == workshop.name and row[6] == study.substituted_in_sherds(workshop).join("|")
+      row[1] == workshop.name
+        and row[6] == substituted_in(workshop.samples(), study.elements).join("|")
     }
   }
 
@@ -79,7 +83,7 @@ fn rows_for(study: Study, finding: Finding, last_cells: [Text]) -> List<List<Tex
   claim every row in result[finding.comparisons.size..] { row[4] == "too few sherds" }
 
   fragment = finding.sample.name
-  substituted = study.substituted_elements(finding.sample).join("|")
+  substituted = substituted_in([finding.sample], study.elements).join("|")
   var rows = List<List<Text>>()
   for comparison in finding.comparisons {
     rows.push([

@@ -8,6 +8,7 @@ import ./reading
 import ./spread
 import ./strays
 import ./study { Study }
+import ./survey
 
 const row_height = 26.0
 const columns = 3
@@ -69,7 +70,7 @@ fn notes(study: Study) -> List<(Html, Text)> {
     entries.push((boxed, "Stray sherd: it doesn't fit the rest of its workshop, but still counts"))
   }
 
-  substituted = study.elements_with_substitutes()
+  substituted = survey.substituted_in(study.samples(), study.elements)
   if not substituted.is_empty() {
     hollow: Html =
       "{marks.dot(vec2(-8.0, 0.0), muted, true)}{marks.diamond(vec2(6.0, 0.0), muted, true)}"

@@ -61,7 +61,7 @@ pub fn arrow_tips(study: Study, view: Frame) -> List<Pixel> {
 // Says which of a sample's readings are substituted, or is empty if none is.
 pub fn substitution_note(study: Study, sample: Sample) -> Text {
   if not sample.has_substitutes() { return "" }
-  "; substituted: {study.substituted_elements(sample).join(", ")}"
+  "; substituted: {survey.substituted_in([sample], study.elements).join(", ")}"
 }
 
 fn draw_grid(view: Frame) -> Html {

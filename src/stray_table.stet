@@ -1,7 +1,7 @@
 // Every stray, and every sherd that couldn't be checked, as CSV.
 import csv
 import ./screening { Screened, Screening }
-import ./survey
+import ./survey { substituted_in }
 
 const header: List<Text> = [
   "sherd", "workshop", "distance", "limit", "status", "likely", "substituted",
@@ -34,8 +34,8 @@ fn rows_for(screening: Screening, workshop: Screened) -> List<List<Text>> {
       and row[0] == listed[index].name
       and row[1] == workshop.name
       and (row[4] == "stray") == checked.is_checked()
-      and row[6] == substituted_cell(screening, [listed[index]])
-      and row[7] == substituted_cell(screening, checked.kept)
+      and row[6] == substituted_in([listed[index]], screening.elements).join("|")
+      and row[7] == substituted_in(checked.kept, screening.elements).join("|")
   }
 
   claim if checked.is_checked() {
@@ -45,7 +45,7 @@ fn rows_for(screening: Screening, workshop: Screened) -> List<List<Text>> {
   }
 
   sifted = workshop.sifted
-  in_kept = substituted_cell(screening, sifted.kept)
+  in_kept = substituted_in(sifted.kept, screening.elements).join("|")
   if not sifted.is_checked() {
     return sifted.kept.map(sherd => [
       sherd.name,
@@ -54,7 +54,7 @@ fn rows_for(screening: Screening, workshop: Screened) -> List<List<Text>> {
       "",
       "too few sherds",
       "",
-      substituted_cell(screening, [sherd]),
+      substituted_in([sherd], screening.elements).join("|"),
       in_kept,
     ])
   }
@@ -66,13 +66,7 @@ fn rows_for(screening: Screening, workshop: Screened) -> List<List<Text>> {
     stray.limit.to_fixed(2),
     "stray",
     screening.likely_workshops(stray.sample).join("|"),
-    substituted_cell(screening, [stray.sample]),
+    substituted_in([stray.sample], screening.elements).join("|"),
     in_kept,
   ])
-}
-
-fn substituted_cell(screening: Screening, samples: [survey.Sample]) -> Text {
-  claim result == survey.substituted_in(samples, screening.elements).join("|")
-
-  survey.substituted_in(samples, screening.elements).join("|")
 }

@@ -84,36 +84,8 @@ pub fn Study.workshop_name(self, key: Str) -> Text {
   @atlas.workshops[@atlas.position_of(key)].name
 }
 
-pub fn Study.substituted_elements(self, sample: Sample) -> List<Text> {
-  claim result.size == sample.readings.count(reading => reading is :below_limit(_))
-  claim every index, reading in sample.readings {
-    if reading is :below_limit(_) { index < @elements.size and result.has(@elements[index]) }
-  }
-
-  var names = List<Text>()
-  for index, reading in sample.readings {
-    if reading.is_substituted() { names.push(@elements[index]) }
-  }
-
-  names
-}
-
-// The elements that are substituted in any of a workshop's sherds.
-pub fn Study.substituted_in_sherds(self, workshop: Workshop) -> List<Text> {
-  claim every name: Text {
-    result.has(name) == any index, element in @elements {
-      element == name and any sherd in workshop.sherds {
-        sherd.sample.readings.get(index) is some(:below_limit(_))
-      }
-    }
-  }
-
-  survey.substituted_in(workshop.sherds.map(sherd => sherd.sample), @elements)
-}
-
-// The elements that are substituted in any sherd or fragment.
-pub fn Study.elements_with_substitutes(self) -> List<Text> {
-  sherds = @atlas.workshops.flat_map(workshop => workshop.sherds.map(sherd => sherd.sample))
-  samples = sherds + @findings.map(finding => finding.sample)
-  Set.of(samples.flat_map(sample => @substituted_elements(sample))).keys().sorted()
+// Every sherd and fragment.
+pub fn Study.samples(self) -> List<Sample> {
+  @atlas.workshops.flat_map(workshop => workshop.samples())
+    + @findings.map(finding => finding.sample)
 }

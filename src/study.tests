@@ -15,7 +15,7 @@ test "the valley's fragments are traced to the clays that they were made from" {
     == ["Harbour", "Hill Kilns", "Red Quarry", "River Bend", "", "", "", ""]
   expect List.filled_by(8, fragment => study.names(fragment, :lookalike))
     == ["", "", "", "", "Harbour", "Hill Kilns", "", ""]
-  expect study.substituted_elements(study.findings[2].sample) == ["Cs"]
+  expect survey.substituted_in([study.findings[2].sample], study.elements) == ["Cs"]
 }
 
 test "another fragment changes neither the atlas nor the other findings" (amounts: [Amount; 10]) {

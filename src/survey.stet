@@ -28,7 +28,7 @@ pub fn Sample.has_substitutes(self) -> Bool {
   @readings.any(reading => reading.is_substituted())
 }
 
-// The elements that are substituted in any of these samples.
+// The elements that are substituted in any of these samples, in the order of `elements`.
 pub fn substituted_in(samples: [Sample], elements: [Text]) -> List<Text> {
   claim every name: Text {
     result.has(name) == any index, element in elements {
@@ -36,6 +36,11 @@ pub fn substituted_in(samples: [Sample], elements: [Text]) -> List<Text> {
         and any sample in samples { sample.readings.get(index) is some(:below_limit(_)) }
     }
   }
+
+  // None is named twice.
+  claim result.size == range_list(0, elements.size).count(index => {
+    any sample in samples { sample.readings.get(index) is some(:below_limit(_)) }
+  })
 
   var names = List<Text>()
   for index, element in elements {
