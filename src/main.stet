@@ -4,6 +4,7 @@ import io
 import system
 import ./axes { NoAxes }
 import ./distances
+import ./opening
 import ./picture
 import ./screening { Screening }
 import ./sheet { BadLine }
@@ -58,11 +59,11 @@ fn would_overwrite_readings(options: Options) -> Bool {
 // The file may be of any size, so only its start is read.
 fn holds_readings(path: Path) -> Bool {
   var reader = io.reader(path), wanted = 1
-  while reader.fill(wanted) >= wanted and sheet.opening_size(reader.buffered()) is none {
+  while reader.fill(wanted) >= wanted and opening.deciding_size(reader.buffered()) is none {
     wanted *= 2
   }
 
-  sheet.begins_like_readings(reader.buffered())
+  opening.begins_like_readings(reader.buffered())
 }
 
 fn run(options: Options) {

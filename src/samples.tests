@@ -14,6 +14,9 @@ pub fn row_like(like: Str, name: Str, workshop: Str) -> Text {
   "{name},{workshop},{line.split(',').list()[2..].join(",")}\n"
 }
 
+// The least that a file can begin with.
+pub const bare_header = "sample,workshop,Fe,Al,Cs\n"
+
 // A workshop that's measured, but is too small to check for strays. Rows can be added to this, and
 // to each of the files below.
 pub const bay_of_three = """

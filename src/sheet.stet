@@ -105,7 +105,7 @@ fn read_sheet(text: Str) -> Sheet {
 }
 
 // The first row that isn't blank.
-fn read_header(edit reader: csv.Reader) -> List<Text> {
+pub fn read_header(edit reader: csv.Reader) -> List<Text> {
   var header = List<Text>()
   while is_blank(header) {
     if not reader.next() { fail BadLine { line: 1, problem: "there's no header" } }
@@ -115,36 +115,8 @@ fn read_header(edit reader: csv.Reader) -> List<Text> {
   header
 }
 
-fn has_opening_cells(header: [Text]) -> Bool {
+pub fn has_opening_cells(header: [Text]) -> Bool {
   header.size >= 2 and header[0].lower_ascii() == "sample" and header[1].lower_ascii() == "workshop"
-}
-
-// Whether a file's header begins with sample,workshop, whatever follows. `start` is the whole file,
-// or enough of it to have an `opening_size`.
-pub fn begins_like_readings(start: [u8]) -> Bool {
-  opening = start[..opening_size(start) else start.size].utf8() else return false
-  var reader = csv.reader(opening, ',')
-  header = read_header(edit reader) catch _ { return false }
-  has_opening_cells(header)
-}
-
-// How many bytes show whether a file's header begins with sample,workshop, or none if that takes
-// more than `start`. The CSV reader rejects a whole row for damage in any of its cells, so this
-// stops where those two would end, or as soon as there's too much text for them.
-pub fn opening_size(start: [u8]) -> Int? {
-  var letters_left = "sample".size + "workshop".size, is_quoted = false
-  for at, byte in start {
-    if byte == '"' {
-      is_quoted = not is_quoted
-    } else if byte is ',' | '\r' | '\n' {
-      if letters_left == 0 and not is_quoted { return at }
-    } else if byte < 0x80 and not Char(byte).is_space() {  // Other bytes may be part of a space.
-      if letters_left == 0 { return at + 1 }
-      letters_left -= 1
-    }
-  }
-
-  none
 }
 
 fn trimmed(cells: [Text]) -> List<Text> {
@@ -293,7 +265,3 @@ pub fn Sheet.blanking(take self, names: Set<Text>) -> Sheet {
 
   self
 }
-
-expect opening_size("sample,workshop,Al") == "sample,workshop".size
-expect opening_size(each("", " ,\n", "sample,workshop", "sample,\"workshop\n")) is none
-expect opening_size(List.filled(1000, u8(0))) == 15

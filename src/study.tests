@@ -1,7 +1,7 @@
 import ./axes { NoAxes }
 import ./finding { Verdict }
 import ./generated { Line, Pick, file_of, sample_name }
-import ./samples { one_stray, row_like, study_of, valley }
+import ./samples { bare_header, one_stray, row_like, study_of, valley }
 
 type Amount = Int where 1 <= it <= 1_000_000
 
@@ -106,20 +106,19 @@ fn cell_for(amount: u8) -> Text {
 test "setting strays aside gives just what blanking their cells does" (
   rows: List<(Pick, [u8; 3])>,
 ) {
-  header = "sample,workshop,Fe,Al,Cs\n"
   var lines = rows.map(((pick, amounts)) => Line {
     workshop: pick.among(["Bay", "BAY", "Cove", ""]),
     cells: amounts.map(amount => cell_for(amount)),
   })
 
-  text = file_of(header, lines)
+  text = file_of(bare_header, lines)
   found = Screening.of(Survey.parse(text)).strays()
   stray_names = found.map(one => one.stray.sample.name)
   for position in 0..lines.size {
     if stray_names.has(sample_name(position)) { lines[position].workshop = "" }
   }
 
-  expected = study_of(file_of(header, lines)) catch NoAxes(_) {
+  expected = study_of(file_of(bare_header, lines)) catch NoAxes(_) {
     expect Study.setting_aside(text) fails NoAxes(_)
     return
   }

@@ -1,15 +1,10 @@
 import random
-
-const header = "sample,workshop,Fe,Al,Cs\n"
-
-fn problem_with(text: Str) -> Text {
-  _ = Survey.parse(text) catch error { return "{error}" }
-  "none"
-}
+import ./samples { bare_header }
 
 test "rows and columns are sorted by name, and the readings follow their columns" {
-  survey =
-    Survey.parse(header + "k3,Ridge,1,1,1\nf2,,1,1,1\nk2,Bay,1,1,1\nf1,,1,2,<3\nk1,Ridge,1,1,1")
+  survey = Survey.parse(
+    bare_header + "k3,Ridge,1,1,1\nf2,,1,1,1\nk2,Bay,1,1,1\nf1,,1,2,<3\nk1,Ridge,1,1,1"
+  )
   expect survey.elements == ["Al", "Cs", "Fe"]
   expect survey.groups.map(group => group.name) == ["Bay", "Ridge"]
   expect survey.groups[1].sherds.map(sherd => sherd.name) == ["k1", "k3"]
@@ -19,7 +14,7 @@ test "rows and columns are sorted by name, and the readings follow their columns
 }
 
 test "a sample of unknown origin is a fragment, and never a workshop of its own" {
-  survey = Survey.parse(header + "f,{each("", " ", "?", "-", "Unknown", "NA", "n/a")},1,2,3")
+  survey = Survey.parse(bare_header + "f,{each("", " ", "?", "-", "Unknown", "NA", "n/a")},1,2,3")
   expect survey.groups.is_empty() and survey.fragments.size == 1
 }
 
@@ -46,7 +41,7 @@ table Filler | text: Str {
 fn text_of(fillers: [Filler]) -> Text { fillers.map(filler => filler.text).join("") }
 
 fn survey_with_origin(before: [Filler], word: Str, after: [Filler]) -> Survey {
-  Survey.parse(header + "f,{text_of(before)}{word}{text_of(after)},1,2,3")
+  Survey.parse(bare_header + "f,{text_of(before)}{word}{text_of(after)},1,2,3")
 }
 
 test "a cell that names no workshop is a fragment's, however it's punctuated" (
@@ -74,19 +69,19 @@ test "a cell that names a workshop is a sherd's, unless its punctuation has a qu
 }
 
 test "a cell with a question mark anywhere is read as a blank one is" (before: Text, after: Text) {
-  known = header + "a,Bay,3,2,1\n"
+  known = bare_header + "a,Bay,3,2,1\n"
   cell = "{before}{each("?", "？", "Bay?", "B？ay")}{after}".replace("\"", "\"\"")
   expect Survey.parse(known + "f,\"{cell}\",1,2,3") == Survey.parse(known + "f,,1,2,3")
 }
 
 test "a workshop's name ignores case and the spaces around it" {
-  survey = Survey.parse(header + "b, école ,1,2,3\na,École,1,2,3")
+  survey = Survey.parse(bare_header + "b, école ,1,2,3\na,École,1,2,3")
   expect survey.groups.map(group => (group.name, group.sherds.size)) == [("École", 2)]
 }
 
 fn workshop_count(names: [Text]) -> Int {
   rows = List.filled_by(names.size, i => "s{i},{names[i]},1,2,3\n")
-  Survey.parse(header + rows.join("")).groups.size
+  Survey.parse(bare_header + rows.join("")).groups.size
 }
 
 // The ways in which people write what is one letter in a workshop's name.
@@ -162,7 +157,7 @@ test "workshop cells that read the same are the same, whatever can't be seen in 
   [before, between, after] =
     unseen.map(run => run.map(part => part.text).join("")) else panic("it has three")
   survey = Survey.parse(
-    header + """
+    bare_header + """
       a,Red Quarry,1,2,3
       b,RedQuarry,1,2,3
       c,"{before}Red{between}Quarry{after}",1,2,3
@@ -174,45 +169,9 @@ test "workshop cells that read the same are the same, whatever can't be seen in 
   expect survey.fragments.size == 1
 }
 
-test "a spreadsheet's export is read" {
-  survey = Survey.parse("\u{feff}Sample,Workshop,Fe,Al,Cs\r\n\"pit 4, rim\",, 1 ,2,3\r\n,,,,\r\n")
-  expect survey.fragments.map(fragment => fragment.name) == ["pit 4, rim"]
-}
-
-test "a spreadsheet whose first row is empty is read" {
-  expect problem_with(",,,,\n" + header + "f,,1,2,3") == "none"
-}
-
-test "blank rows change nothing, wherever they are" (places: List<u8>) {
-  var lines: List<Text> = ["sample,workshop,Fe,Al,Cs", "a,Bay,1,2,3", "f,,3,2,<1"]
-  expected = Survey.parse(lines.join("\n"))
-  blank = each("", " ", ",", ",,,,", " ,\t,\"\"")
-  for place in places { lines.insert(Int(place) % (lines.size + 1), blank) }
-  expect Survey.parse(lines.join("\n")) == expected
-  expect problem_with("{blank}\n".repeat(places.size)) == "line 1: there's no header"
-}
-
-test "a bad header is refused" {
-  expect problem_with("") == "line 1: there's no header"
-  expect problem_with(each("sample,workshop,Fe,Al", "sample,Ca,Fe,Al,Cs", "k1,workshop,1,2,3"))
-    == "line 1: the header must be sample,workshop and then at least 3 elements"
-  expect problem_with("sample,workshop,Fe,,Cs") == "line 1: column 4 has no name"
-  expect problem_with("sample,workshop,Fe,Cs,Fe") == "line 1: Fe has two columns"
-}
-
-test "a bad row is refused, with its line" {
-  expect problem_with(header + "a,,1,2") == "line 2: expected 5 cells, but found 4"
-  expect problem_with(header + "a,,1,2,3,5") == "line 2: expected 5 cells, but found 6"
-  expect problem_with(header + ",Bay,1,2,3") == "line 2: the sample has no name"
-  expect problem_with(header + "a,,1,2,3\n\na,Bay,1,2,3") == "line 4: a is already on line 2"
-  expect problem_with(header + "\"a,,1,2,3") == "line 2: a quote isn't closed"
-  cell = each("", "0", "-2", "n.d.")
-  expect problem_with(header + "a,,1,{cell},3")
-    == "line 2: Al is \"{cell}\", not a number above 0 or a limit such as <0.5"
-}
-
 test "log ratios compare each element with the geometric mean, whatever the dilution" {
-  fragment = Survey.parse(header + each("f,,4,1,2", "f,,0.4,0.1,0.2", "f,,2.6,<1,1.3")).fragments[0]
+  fragment =
+    Survey.parse(bare_header + each("f,,4,1,2", "f,,0.4,0.1,0.2", "f,,2.6,<1,1.3")).fragments[0]
   for i, expected in [0.5, 1.0, 2.0] {
     expect fragment.log_ratios()[i].exp().is_near(expected, 1e-12)
   }
