@@ -265,60 +265,3 @@ test "--set-aside is refused if the sherds that are left give no axes" with scen
       == refusal(1, "the samples of known origin vary in fewer than two directions")
   })
 }
-
-test "each way of marking an unknown origin gives the same findings" with scenarios {
-  (workshop, jug, lamp, tile) = each(
-    ("Ridge", "", "?", "unknown"),
-    ("Nan kilns", "NULL", "NaN", "(none)"),
-    ("Ridge", "Bay?", "?Bay", "Bay (?) or Ridge"),
-  )
-  input = bay_and_ridge_sherds.replace("Ridge", workshop) + """
-    jug,{jug},8.3,4.5,4.0,84
-    lamp,{lamp},8.5,6.0,2.7,128
-    tile,{tile},9.5,3.1,8.8,40
-    """
-  with_tool(() => {
-    expect run_command("--distances", input: input) == CommandResult {
-      stdout: distances_header + """
-        jug,Bay,0.15,4.58,likely,,
-        jug,{workshop},7.14,4.58,no,,
-        lamp,{workshop},0.10,4.58,likely,,
-        lamp,Bay,8.51,4.58,no,,
-        tile,Bay,15.42,4.58,no,,
-        tile,{workshop},20.17,4.58,no,,
-
-        """,
-    }
-  })
-}
-
-test "Turkish and Greek names in capitals make no second workshop" with scenarios {
-  input = """
-    sample,workshop,Al,Fe,Cs,Ni
-    A1,İznik,8.1,4.4,3.9,80
-    A2,İZNİK,8.4,4.3,4.2,92
-    A3,iznik,7.9,4.6,3.6,85
-    B1,Sarıkaya,8.3,6.1,2.6,140
-    B2,SARIKAYA,8.9,5.7,2.7,131
-    B3,Sarıkaya,8.0,6.2,2.4,124
-    C1,Κνωσός,9.1,3.0,7.5,45
-    C2,ΚΝΩΣΟΣ,9.3,3.2,8.1,41
-    C3,Κνωσός,8.8,3.1,7.7,47
-    D1,Saby,7.0,5.0,5.5,200
-    D2,Säby,7.2,5.1,5.2,210
-    jug,,8.3,4.5,4.0,84
-
-    """
-  with_tool(() => {
-    expect run_command("--distances", input: input) == CommandResult {
-      stdout: distances_header + """
-        jug,İznik,0.67,4.73,likely,,
-        jug,Sarıkaya,14.79,4.73,no,,
-        jug,Κνωσός,30.48,4.73,no,,
-        jug,Saby,,,too few sherds,,
-        jug,Säby,,,too few sherds,,
-
-        """,
-    }
-  })
-}

@@ -1,13 +1,12 @@
 // Reads the conservator's CSV file, which has a row for each sample and a column for each element.
 import csv
 import unicode
+import ./origin { Origin }
 import ./reading { Reading }
 import ./survey { Sample }
 
 // Two elements have only one ratio between them, which can't fill two axes.
 const min_elements = 3
-
-const dot_above = '\u{307}'
 
 pub data BadLine { line: Int, problem: Text }
 
@@ -15,13 +14,7 @@ BadLine is Shown {
   fn text(self) -> Text { "line {@line}: {@problem}" }
 }
 
-// `origin` is the row's workshop cell, and `origin_key` is the same for cells that read the same.
-pub type Row {
-  pub readonly sample: Sample,
-  pub readonly origin: Text,
-  pub readonly origin_key: Text,
-}
-  claim if @origin == "" { @origin_key == "" }
+pub data Row { sample: Sample, origin: Origin }
 
 // The file so far. `elements` is sorted by name, and `rows` is in the file's order.
 pub type Sheet {
@@ -60,7 +53,7 @@ pub spec fn has_line(text: Str, name: Str, origin: Str) -> Bool {
 
 pub fn Sheet.parse(text: Str) -> Sheet {
   claim if succeeds {
-    every row in result.rows { has_line(text, row.sample.name, row.origin) }
+    every row in result.rows { has_line(text, row.sample.name, row.origin.cell) }
   }
 
   read_sheet(text) catch csv.ParseError(error) {
@@ -86,7 +79,7 @@ fn read_sheet(text: Str) -> Sheet {
   }
 
   claim if succeeds {
-    every row in result.rows { has_line(text, row.sample.name, row.origin) }
+    every row in result.rows { has_line(text, row.sample.name, row.origin.cell) }
   }
 
   var reader = csv.reader(text, ',')
@@ -95,7 +88,7 @@ fn read_sheet(text: Str) -> Sheet {
   while reader.next() {
     invariant reader.separator_byte() == ',' and not reader.is_exact()
     invariant every record in csv.table_of(reader.remaining(), ',') { records_in(text).has(record) }
-    invariant every row in sheet.rows { has_line(text, row.sample.name, row.origin) }
+    invariant every row in sheet.rows { has_line(text, row.sample.name, row.origin.cell) }
 
     cells = trimmed(reader.row)
     if not is_blank(cells) { sheet.add(cells, reader.line) }
@@ -127,35 +120,6 @@ fn trimmed(cells: [Text]) -> List<Text> {
 }
 
 fn is_blank(cells: [Text]) -> Bool { cells.all(cell => cell.is_empty()) }
-
-// Leaves out case, invisible characters, and the kind and number of spaces between words.
-fn key_of(name: Str) -> Text {
-  claim if name == "" { result == "" }
-
-  if name.is_empty() { return "" }  // The calls below make no claim about an empty text.
-  var visible = ""
-  for c in name.chars {
-    if not unicode.is_default_ignorable(c) { visible.push_char(c) }
-  }
-
-  with_plain_letters(unicode.name_key(unicode.words(visible).join(" ")))
-}
-
-// Leaves out what a lowercase name may gain or lose in capitals. In Turkish, the capitals of i and
-// ı are İ and I, and Greek capitals drop their accents.
-fn with_plain_letters(lowercase: Str) -> Text {
-  var plain = "", letter = ' '
-  for c in unicode.nfd(lowercase).chars {
-    if unicode.category(c) is not :nonspacing_mark {
-      letter = if c == 'ı' { 'i' } else { c }
-      plain.push_char(letter)
-    } else if not (unicode.script(letter) is :greek or (letter == 'i' and c == dot_above)) {
-      plain.push_char(c)
-    }
-  }
-
-  unicode.nfc(plain)
-}
 
 fn Sheet.new(header: [Text], line: Int) -> Sheet {
   claim if succeeds { result.header == header and result.rows.is_empty() }
@@ -191,8 +155,7 @@ fn Sheet.new(header: [Text], line: Int) -> Sheet {
 spec fn is_read_from(row: Row, cells: [Text], header: [Text], elements: [Text]) -> Bool {
   2 <= cells.size == header.size
     and row.sample.name == cells[0]
-    and row.origin == cells[1]
-    and row.origin_key == key_of(cells[1])
+    and row.origin == Origin.of(cells[1])
     and row.sample.readings.size == elements.size
     and every position in 2..cells.size {
       elements.has(header[position]) and every index, reading in row.sample.readings {
@@ -238,11 +201,7 @@ fn Sheet.add(edit self, cells: [Text], line: Int) {
   }
 
   @lines_by_name[name] = line
-  @rows.push(Row {
-    sample: Sample { name, readings },
-    origin: cells[1],
-    origin_key: key_of(cells[1]),
-  })
+  @rows.push(Row { sample: Sample { name, readings }, origin: Origin.of(cells[1]) })
 }
 
 // The same file, but with the workshop cells of these samples left blank.
@@ -250,17 +209,14 @@ pub fn Sheet.blanking(take self, names: Set<Text>) -> Sheet {
   claim result.elements == old @elements and result.rows.size == (old @rows).size
   claim every index, row in old @rows {
     if names.has(row.sample.name) {
-      identical(result.rows[index].sample, row.sample) and result.rows[index].origin == ""
+      identical(result.rows[index].sample, row.sample) and result.rows[index].origin.cell == ""
     } else {
       identical(result.rows[index], row)
     }
   }
 
   for edit row in @rows {
-    if names.has(row.sample.name) {
-      row.origin = ""
-      row.origin_key = ""
-    }
+    if names.has(row.sample.name) { row.origin = Origin.of("") }
   }
 
   self

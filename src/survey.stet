@@ -1,21 +1,16 @@
 // Sorts the file's samples into the workshops' sherds and the loose fragments.
 part proofs/survey
 
-import unicode
 import ./matrix { Vector }
+import ./origin { is_empty_or_queried, is_fragment }
 import ./reading { Reading }
 import ./sheet { Row, Sheet }
-
-// What people write in the workshop column of a loose fragment, as `bare_origin` gives it.
-const unknown_origins: List<Text> = [
-  "", "unknown", "unassigned", "na", "n/a", "n.a", "none", "null", "nan",
-]
 
 // `readings` follows the order of the survey's elements.
 pub data Sample { name: Text, readings: List<Reading> }
 
-// The sherds, which are the samples of known origin, from one workshop. `key` is their rows'
-// `origin_key`.
+// The sherds, which are the samples of known origin, from one workshop. `key` is that of their
+// rows' origins.
 pub data Group { name: Text, key: Text, sherds: List<Sample> }
 
 // Every list is sorted by name, so that no later step can depend on the order of the file's rows or
@@ -75,49 +70,29 @@ pub fn Survey.parse(text: Str) -> Survey {
   Survey.of(Sheet.parse(text))
 }
 
-// This looks at the cell itself, so that a slip in `bare_origin` or in a row's key breaks a claim.
-spec fn is_empty_or_queried(cell: Str) -> Bool {
-  cell == "" or cell.contains("?") or cell.contains("？")
-}
-
-// This repeats the list in README.md, so that a slip in `unknown_origins` breaks a claim.
-spec fn is_fragment(row: Row) -> Bool {
-  origin = bare_origin(row)
-  is_empty_or_queried(row.origin)
-    or origin == ""
-    or origin == "unknown"
-    or origin == "unassigned"
-    or origin == "na"
-    or origin == "n/a"
-    or origin == "n.a"
-    or origin == "none"
-    or origin == "null"
-    or origin == "nan"
-}
-
 pub fn Survey.of(sheet: Sheet) -> Survey {
   claim result.elements == sheet.elements
 
   // The fragments are just the rows of unknown origin.
   claim is_permutation(
     result.fragments,
-    sheet.rows.filter(row => is_fragment(row)).map(row => row.sample),
+    sheet.rows.filter(row => is_fragment(row.origin)).map(row => row.sample),
   )
 
   // Each other row is in one workshop, once, and a workshop has only the rows that name it.
-  spec sherd_rows = sheet.rows.filter(row => not is_fragment(row))
+  spec sherd_rows = sheet.rows.filter(row => not is_fragment(row.origin))
   claim result.groups.all_distinct(group => group.key)
-  claim every row in sherd_rows { result.groups.any(group => group.key == row.origin_key) }
+  claim every row in sherd_rows { result.groups.any(group => group.key == row.origin.key) }
   claim every group in result.groups {
     is_permutation(group.sherds, sherds_with(group.key, sherd_rows))
-      and sherd_rows.any(row => row.origin_key == group.key and row.origin == group.name)
+      and sherd_rows.any(row => row.origin.key == group.key and row.origin.cell == group.name)
   }
 
   // No sherd comes from a row whose workshop cell is empty or has a question mark.
   claim every group in result.groups {
     every sherd in group.sherds {
       any row in sheet.rows {
-        row.sample.name == sherd.name and not is_empty_or_queried(row.origin)
+        row.sample.name == sherd.name and not is_empty_or_queried(row.origin.cell)
       }
     }
   }
@@ -129,8 +104,8 @@ pub fn Survey.of(sheet: Sheet) -> Survey {
     }
   }
 
-  known = by_name(sheet.rows.filter(row => not is_unknown(row)))
-  unknown = by_name(sheet.rows.filter(row => is_unknown(row)))
+  known = by_name(sheet.rows.filter(row => not row.origin.is_unknown()))
+  unknown = by_name(sheet.rows.filter(row => row.origin.is_unknown()))
   proof sorting_keeps_origins(sheet, known, unknown)
   Survey {
     elements: sheet.elements,
@@ -143,13 +118,13 @@ pub fn Survey.of(sheet: Sheet) -> Survey {
 // has, and whatever order its rows are in.
 pub proof fn only_known_rows_make_workshops(a: Sheet, b: Sheet) {
   require is_permutation(
-    a.rows.filter(row => not is_unknown(row)),
-    b.rows.filter(row => not is_unknown(row)),
+    a.rows.filter(row => not row.origin.is_unknown()),
+    b.rows.filter(row => not row.origin.is_unknown()),
   )
 
   claim identical(Survey.of(a).groups, Survey.of(b).groups)
 
-  one_order_by_name(a, b, row => not is_unknown(row))
+  one_order_by_name(a, b, row => not row.origin.is_unknown())
 }
 
 // Every later step is given just the survey, so none of them can tell what order the rows were in.
@@ -158,10 +133,10 @@ pub proof fn row_order_is_ignored(a: Sheet, b: Sheet) {
 
   claim identical(Survey.of(a), Survey.of(b))
 
-  permutation_filter(a.rows, b.rows, row => not is_unknown(row))
-  permutation_filter(a.rows, b.rows, row => is_unknown(row))
-  one_order_by_name(a, b, row => not is_unknown(row))
-  one_order_by_name(a, b, row => is_unknown(row))
+  permutation_filter(a.rows, b.rows, row => not row.origin.is_unknown())
+  permutation_filter(a.rows, b.rows, row => row.origin.is_unknown())
+  one_order_by_name(a, b, row => not row.origin.is_unknown())
+  one_order_by_name(a, b, row => row.origin.is_unknown())
 }
 
 // A workshop's sherds, from which alone its strays are found, come in the same order whatever other
@@ -187,35 +162,19 @@ fn by_name(take rows: List<Row>) -> List<Row> {
   rows.sorted_by(row => row.sample.name[..])
 }
 
-fn is_unknown(row: Row) -> Bool {
-  claim result == is_fragment(row)
-
-  is_doubtful(row) or unknown_origins.has(bare_origin(row))
-}
-
-fn is_doubtful(row: Row) -> Bool { row.origin.contains("?") or row.origin.contains("？") }
-
-// The workshop's key without the punctuation around it, so "??" is "" and "#N/A" is "n/a".
-fn bare_origin(row: Row) -> Text { unicode.trim_where(row.origin_key, c => is_filler(c)) }
-
-// Unicode counts the minus sign as a symbol. Other symbols are kept, as they may be potters' marks.
-fn is_filler(c: Char) -> Bool {
-  c.is_space() or c == '−' or unicode.category(c).label.starts_with("P")
-}
-
 // "Harbour" and "harbour" are one workshop, which is spelled as its first sherd spells it.
 fn group_sherds(rows: [Row]) -> List<Group> {
   claim every group in result { identical(group.sherds, sherds_with(group.key, rows)) }
-  claim every row in rows { result.any(group => group.key == row.origin_key) }
+  claim every row in rows { result.any(group => group.key == row.origin.key) }
   claim result.all_distinct(group => group.key)
   claim every group in result {
-    rows.any(row => row.origin_key == group.key and row.origin == group.name)
+    rows.any(row => row.origin.key == group.key and row.origin.cell == group.name)
   }
 
   rows
-    .group_by(row => row.origin_key)
+    .group_by(row => row.origin.key)
     .map((key, members) => Group {
-      name: members[0].origin,
+      name: members[0].origin.cell,
       key,
       sherds: members.map(row => row.sample),
     })
@@ -224,14 +183,14 @@ fn group_sherds(rows: [Row]) -> List<Group> {
 
 spec fn sherds_with(key: Text, rows: [Row]) -> [Sample] {
   claim every sherd in result {
-    any row in rows { identical(row.sample, sherd) and row.origin_key == key }
+    any row in rows { identical(row.sample, sherd) and row.origin.key == key }
   }
 
   claim every row in rows {
-    if row.origin_key == key {
+    if row.origin.key == key {
       any sherd in result { identical(sherd, row.sample) }
     }
   }
 
-  rows.filter(row => row.origin_key == key).map(row => row.sample)
+  rows.filter(row => row.origin.key == key).map(row => row.sample)
 }

@@ -2,11 +2,11 @@
 part of survey
 
 proof fn sorting_keeps_origins(sheet: Sheet, known: [Row], unknown: [Row]) {
-  require is_permutation(known, sheet.rows.filter(row => not is_unknown(row)))
-  require is_permutation(unknown, sheet.rows.filter(row => is_unknown(row)))
+  require is_permutation(known, sheet.rows.filter(row => not row.origin.is_unknown()))
+  require is_permutation(unknown, sheet.rows.filter(row => row.origin.is_unknown()))
 
-  spec sherd_rows = sheet.rows.filter(row => not is_fragment(row))
-  spec fragment_rows = sheet.rows.filter(row => is_fragment(row))
+  spec sherd_rows = sheet.rows.filter(row => not is_fragment(row.origin))
+  spec fragment_rows = sheet.rows.filter(row => is_fragment(row.origin))
   claim is_permutation(unknown.map(row => row.sample), fragment_rows.map(row => row.sample))
   claim is_permutation(known, sherd_rows)
   claim every key: Text {
@@ -39,7 +39,7 @@ proof fn picking_keeps_order(key: Text, rows: [Row]) {
 
   claim sherds_with(key, rows).strictly_sorted((a, b) => a.name < b.name)
 
-  spec picked = rows.filter(row => row.origin_key == key)
+  spec picked = rows.filter(row => row.origin.key == key)
   prove picked.strictly_sorted((a, b) => a.sample.name < b.sample.name)
 }
 
@@ -49,7 +49,7 @@ proof fn sherds_go_by_name(sheet: Sheet, index: Int) {
   spec group = Survey.of(sheet).groups[index]
   claim group.sherds.strictly_sorted((a, b) => a.name < b.name)
 
-  spec rows = sheet.rows.filter(row => not is_unknown(row))
+  spec rows = sheet.rows.filter(row => not row.origin.is_unknown())
   prove rows.all_distinct(row => row.sample.name)
   names_rise(rows)
   picking_keeps_order(group.key, by_name(rows))
