@@ -7,7 +7,7 @@ import ./fragments { Place }
 import ./frame { Frame, Pixel }
 import ./lettering
 import ./marks { Section, muted }
-import ./profile { Profile }
+import ./profile { ProfiledStudy }
 import ./study { Study }
 
 const heading_height = 46.0
@@ -24,11 +24,11 @@ const farthest_shown = 16.0
 
 pub fn draw(study: Study, view: Frame, top: F64) -> Section {
   if study.findings.is_empty() { return Section { drawn: "", bottom: top } }
-  profiles = profile.all_in(study.atlas)
+  profiled = ProfiledStudy.of(study)
   rows_top = top + heading_height
   var rows = List<Html>(), bottom = rows_top
   for finding in study.findings {
-    row = draw_row(study, finding, profiles, view, bottom)
+    row = draw_row(profiled, finding, view, bottom)
     rows.push(row.drawn)
     bottom = row.bottom
   }
@@ -71,18 +71,13 @@ fn draw_heading(rows_top: F64, bottom: F64) -> Html {
     """
 }
 
-fn draw_row(
-  study: Study,
-  finding: Finding,
-  profiles: [Profile?],
-  view: Frame,
-  top: F64,
-) -> Section {
+fn draw_row(profiled: ProfiledStudy, finding: Finding, view: Frame, top: F64) -> Section {
+  study = profiled.study
   summary = "{finding.sample.name}: {fragments.conclusion(study, finding)}"
   details = nearest(study, finding)
     + fragments.remarks(study, finding, view)
     + caution(study, finding)
-    + hint(study, finding, profiles)
+    + hint(profiled, finding)
   entry = draw_entry(summary, details, top, strip_left - 20.0, pixel => {
     fragments.symbol(finding, Place { pixel, is_pinned: false })
   })
@@ -130,15 +125,15 @@ fn caution(study: Study, finding: Finding) -> Text {
 
 // A further line, with an unassigned fragment's odd element for its nearest workshop. It's empty
 // for any other fragment, or if no workshop is measured.
-fn hint(study: Study, finding: Finding, profiles: [Profile?]) -> Text {
+fn hint(profiled: ProfiledStudy, finding: Finding) -> Text {
   claim (result == "")
     == (finding.comparisons.is_empty()
       or any comparison in finding.comparisons { comparison.verdict is :likely })
 
   if not finding.workshops(:likely).is_empty() { return "" }
   comparison = finding.comparisons.first() else return ""
-  measured = profiles[comparison.workshop] else panic("only measured workshops are compared")
-  odd = measured.odd_element(finding.sample)
+  study = profiled.study
+  odd = profiled.odd_element(finding, comparison)
   name = study.atlas.workshops[comparison.workshop].name
   "\nmost at odds: {study.elements[odd.element]} {odd.reading.written()} "
     + "({name} has {odd.range.lowest.written()} to {odd.range.highest.written()}), "

@@ -1,9 +1,11 @@
 // Finds which element does most to keep a fragment from matching a workshop. This is only a hint,
 // and no finding depends on it.
-import ./atlas { Atlas, Workshop }
+import ./atlas { Workshop }
+import ./finding { Comparison, Finding }
 import ./matrix { Matrix }
 import ./reading { Range, Reading }
 import ./spread { Spread }
+import ./study { Study }
 import ./survey { Sample }
 
 // Distances that differ by no more than this tie.
@@ -39,14 +41,6 @@ pub fn Profile.of(workshop: Workshop) -> Profile? {
   Profile { spread: territory.spread, directions, ranges }
 }
 
-// These are in the order of the atlas's workshops.
-pub fn all_in(atlas: Atlas) -> List<Profile?> {
-  claim result.size == atlas.workshops.size
-  claim every index, workshop in atlas.workshops { identical(result[index], Profile.of(workshop)) }
-
-  atlas.workshops.map(workshop => Profile.of(workshop))
-}
-
 pub fn Profile.odd_element(self, fragment: Sample) -> OddElement {
   spec choices = @spread.remaining_distances(fragment.log_ratios(), @directions)
   claim identical(result.remaining, choices[result.element])
@@ -70,6 +64,29 @@ pub fn Profile.odd_element(self, fragment: Sample) -> OddElement {
     range: @ranges[element],
     remaining: remaining[element],
   }
+}
+
+// A study with the profile of each of its workshops, which are too slow to work out for every
+// fragment.
+pub type ProfiledStudy { pub readonly study: read Study, profiles: List<Profile?> }
+  claim @profiles.size == @study.atlas.workshops.size
+  claim every index, workshop in @study.atlas.workshops {
+    identical(@profiles[index], Profile.of(workshop))
+  }
+
+pub fn ProfiledStudy.of(study: Study) -> ProfiledStudy {
+  claim identical(result.study, study)
+
+  ProfiledStudy { study, profiles: study.atlas.workshops.map(workshop => Profile.of(workshop)) }
+}
+
+// The fragment's odd element for the workshop that it's compared with.
+pub fn ProfiledStudy.odd_element(self, finding: Finding, comparison: Comparison) -> OddElement {
+  claim Profile.of(@study.atlas.workshops[comparison.workshop]) is some(own)
+    and identical(result, own.odd_element(finding.sample))
+
+  profile = @profiles[comparison.workshop] else panic("only measured workshops are compared")
+  profile.odd_element(finding.sample)
 }
 
 // The elements are sorted by name, so the first of those that tie is the first by name.

@@ -1,7 +1,7 @@
 // The odd element of each fragment, for every workshop that it doesn't match, as CSV.
 import csv
 import ./finding { Comparison, Finding }
-import ./profile { Profile }
+import ./profile { Profile, ProfiledStudy }
 import ./study { Study }
 
 const header: List<Text> = [
@@ -11,23 +11,23 @@ const header: List<Text> = [
 
 pub fn render(study: Study) -> Text {
   // Just these rows are written, in this order.
-  spec table = [header]
-    + study.findings.flat_map(finding => rows_for(study, finding, profile.all_in(study.atlas)))
+  spec table =
+    [header] + study.findings.flat_map(finding => rows_for(ProfiledStudy.of(study), finding))
   claim before csv.Writer.write_row(_, cells) {
     table.get(csv.Writer.write_row.calls.size) == cells
   }
 
   claim csv.Writer.write_row.calls.size == table.size
 
-  profiles = profile.all_in(study.atlas)
+  profiled = ProfiledStudy.of(study)
   var writer = csv.Writer.for_people(',', line_ending: :lf)
   writer.write_row(header)
   for index, finding in study.findings {
     invariant csv.Writer.write_row.calls.size
-      == 1 + study.findings[..index].flat_map(done => rows_for(study, done, profiles)).size
+      == 1 + study.findings[..index].flat_map(done => rows_for(profiled, done)).size
 
-    spec start = 1 + study.findings[..index].flat_map(done => rows_for(study, done, profiles)).size
-    rows = rows_for(study, finding, profiles)
+    spec start = 1 + study.findings[..index].flat_map(done => rows_for(profiled, done)).size
+    rows = rows_for(profiled, finding)
     for at, row in rows {
       invariant csv.Writer.write_row.calls.size == start + at
 
@@ -38,31 +38,22 @@ pub fn render(study: Study) -> Text {
   writer.take_text()
 }
 
-fn rows_for(study: Study, finding: Finding, profiles: [Profile?]) -> List<List<Text>> {
-  proved require identical(profiles, profile.all_in(study.atlas))
-
+fn rows_for(profiled: ProfiledStudy, finding: Finding) -> List<List<Text>> {
   // Each comparison that isn't a match has a row, however little remains, and no other has.
   spec mismatches =
     finding.comparisons.filter(comparison => comparison.verdict is :apart | :lookalike)
   claim result.size == mismatches.size
   claim every rank, comparison in mismatches {
-    result[rank] == row_for(study, finding, comparison, profiles)
+    result[rank] == row_for(profiled, finding, comparison)
   }
 
   finding.comparisons
     .filter(comparison => comparison.verdict is not :likely)
-    .map(comparison => row_for(study, finding, comparison, profiles))
+    .map(comparison => row_for(profiled, finding, comparison))
 }
 
-fn row_for(
-  study: Study,
-  finding: Finding,
-  comparison: Comparison,
-  profiles: [Profile?],
-) -> List<Text> {
-  proved require identical(profiles, profile.all_in(study.atlas))
-
-  spec workshop = study.atlas.workshops[comparison.workshop]
+fn row_for(profiled: ProfiledStudy, finding: Finding, comparison: Comparison) -> List<Text> {
+  spec workshop = profiled.study.atlas.workshops[comparison.workshop]
   claim result.size == header.size
     and result[0] == finding.sample.name
     and result[1] == workshop.name
@@ -72,15 +63,15 @@ fn row_for(
   // The rest is about this fragment and the workshop that the row names.
   claim Profile.of(workshop) is some(own) and {
     expected = own.odd_element(finding.sample)
-    result[4] == study.elements[expected.element]
+    result[4] == profiled.study.elements[expected.element]
       and result[5] == finding.sample.readings[expected.element].written()
       and result[6] == expected.range.lowest.written()
       and result[7] == expected.range.highest.written()
       and result[8] == expected.remaining.to_fixed(2)
   }
 
-  measured = profiles[comparison.workshop] else panic("only measured workshops are compared")
-  odd = measured.odd_element(finding.sample)
+  study = profiled.study
+  odd = profiled.odd_element(finding, comparison)
   [
     finding.sample.name,
     study.atlas.workshops[comparison.workshop].name,
