@@ -1,3 +1,4 @@
+import csv
 import ./generated { Line, Pick, file_of, sample_name }
 import ./samples { study_of, valley }
 

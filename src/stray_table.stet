@@ -1,5 +1,5 @@
 // Every stray, and every sherd that couldn't be checked, as CSV.
-import csv
+import ./csv_table
 import ./screening { Screened, Screening }
 import ./survey { substituted_in }
 
@@ -13,7 +13,7 @@ pub fn render(screening: Screening) -> Text {
   for workshop in screening.workshops { rows.append(rows_for(screening, workshop)) }
   rows.sort_by(row => row[0][..])
 
-  var writer = csv.Writer.for_people(',', line_ending: :lf)
+  var writer = csv_table.new_writer()
   writer.write_row(header)
   for row in rows { writer.write_row(row) }
   writer.take_text()

@@ -1,5 +1,5 @@
 // The odd element of each fragment, for every workshop that it doesn't match, as CSV.
-import csv
+import ./csv_table
 import ./finding { Comparison, Finding }
 import ./profile { Profile, ProfiledStudy }
 import ./study { Study }
@@ -9,47 +9,35 @@ const header: List<Text> = [
   "remaining",
 ]
 
-pub fn render(study: Study) -> Text {
-  // Just these rows are written, in this order.
-  spec table =
-    [header] + study.findings.flat_map(finding => rows_for(ProfiledStudy.of(study), finding))
-  claim before csv.Writer.write_row(_, cells) {
-    table.get(csv.Writer.write_row.calls.size) == cells
-  }
+type Why { profiled: ProfiledStudy }
 
-  claim csv.Writer.write_row.calls.size == table.size
+fn Why.of(study: Study) -> Why {
+  claim identical(result.profiled.study, study)
 
-  profiled = ProfiledStudy.of(study)
-  var writer = csv.Writer.for_people(',', line_ending: :lf)
-  writer.write_row(header)
-  for index, finding in study.findings {
-    invariant csv.Writer.write_row.calls.size
-      == 1 + study.findings[..index].flat_map(done => rows_for(profiled, done)).size
-
-    spec start = 1 + study.findings[..index].flat_map(done => rows_for(profiled, done)).size
-    rows = rows_for(profiled, finding)
-    for at, row in rows {
-      invariant csv.Writer.write_row.calls.size == start + at
-
-      writer.write_row(row)
-    }
-  }
-
-  writer.take_text()
+  Why { profiled: ProfiledStudy.of(study) }
 }
 
-fn rows_for(profiled: ProfiledStudy, finding: Finding) -> List<List<Text>> {
-  // Each comparison that isn't a match has a row, however little remains, and no other has.
-  spec mismatches =
-    finding.comparisons.filter(comparison => comparison.verdict is :apart | :lookalike)
-  claim result.size == mismatches.size
-  claim every rank, comparison in mismatches {
-    result[rank] == row_for(profiled, finding, comparison)
-  }
+pub fn render(study: Study) -> Text {
+  // This makes csv_table's claims cover the whole study.
+  claim result == csv_table.of_findings(header, study.findings, Why.of(study))
 
-  finding.comparisons
-    .filter(comparison => comparison.verdict is not :likely)
-    .map(comparison => row_for(profiled, finding, comparison))
+  csv_table.of_findings(header, study.findings, Why.of(study))
+}
+
+Why is csv_table.FindingRows {
+  fn rows_for(self, finding: Finding) -> List<List<Text>> {
+    // Each comparison that isn't a match has a row, however little remains, and no other has.
+    spec mismatches =
+      finding.comparisons.filter(comparison => comparison.verdict is :apart | :lookalike)
+    claim result.size == mismatches.size
+    claim every rank, comparison in mismatches {
+      result[rank] == row_for(@profiled, finding, comparison)
+    }
+
+    finding.comparisons
+      .filter(comparison => comparison.verdict is not :likely)
+      .map(comparison => row_for(@profiled, finding, comparison))
+  }
 }
 
 fn row_for(profiled: ProfiledStudy, finding: Finding, comparison: Comparison) -> List<Text> {

@@ -1,3 +1,4 @@
+import csv
 import ./axes { NoAxes }
 import ./distances
 import ./generated { OddRow, odd_file }
