@@ -2,18 +2,15 @@
 // that shows its distance from every workshop.
 import markup
 import vectors { vec2 }
+import ./entry
 import ./finding { Comparison, Finding }
 import ./fragments { Place }
-import ./frame { Frame, Pixel }
-import ./lettering
+import ./frame { Frame }
 import ./marks { Section, muted }
 import ./profile { ProfiledStudy }
 import ./study { Study }
 
 const heading_height = 46.0
-const line_spacing = 15.0
-const row_padding = 4.0
-const words_left = frame.left + 32.0
 const strip_left = 660.0
 const strip_right = frame.right - 12.0
 
@@ -74,39 +71,18 @@ fn draw_heading(rows_top: F64, bottom: F64) -> Html {
 fn draw_row(profiled: ProfiledStudy, finding: Finding, view: Frame, top: F64) -> Section {
   study = profiled.study
   summary = "{finding.sample.name}: {fragments.conclusion(study, finding)}"
-  details = nearest(study, finding)
-    + fragments.remarks(study, finding, view)
-    + caution(study, finding)
-    + hint(profiled, finding)
-  entry = draw_entry(summary, details, top, strip_left - 20.0, pixel => {
+  var details: List<Text> = [
+    nearest(study, finding) + fragments.remarks(study, finding, view) + caution(study, finding),
+  ]
+  if hint(profiled, finding) is some(line) { details.push(line) }
+  words = entry.draw(summary, details, top, strip_left - 20.0, pixel => {
     fragments.symbol(finding, Place { pixel, is_pinned: false })
   })
 
   // The nearest is drawn last, so that nothing hides it.
-  middle = (top + entry.bottom) / 2.0
+  middle = (top + words.bottom) / 2.0
   dots = finding.comparisons.reversed().map(comparison => draw_distance(study, comparison, middle))
-  Section { drawn: "{entry.drawn}{dots}\n", bottom: entry.bottom }
-}
-
-// A symbol and its words, which reach as far as `right`. It's as tall as they need.
-pub fn draw_entry(
-  summary: Str,
-  details: Str,
-  top: F64,
-  right: F64,
-  symbol_at: fn(Pixel) -> Html,
-) -> Section {
-  summary_lines = lettering.wrapped(summary, right - words_left)
-  details_lines = lettering.wrapped(details, right - words_left)
-  summary_at = vec2(words_left, top + row_padding + line_spacing / 2.0)
-  details_at = summary_at + vec2(0.0, F64(summary_lines.size) * line_spacing)
-  upper = marks.paragraph(summary_at, summary_lines, line_spacing)
-  lower = marks.paragraph(details_at, details_lines, line_spacing, muted)
-
-  bottom = top + F64(summary_lines.size + details_lines.size) * line_spacing + 2.0 * row_padding
-  rule = marks.line(vec2(frame.left, top), vec2(frame.right, top), "#e2dacd")
-  symbol = symbol_at(vec2(frame.left + 12.0, (top + bottom) / 2.0))
-  Section { drawn: "{rule}{symbol}{marks.bold(upper)}{lower}", bottom }
+  Section { drawn: "{words.drawn}{dots}\n", bottom: words.bottom }
 }
 
 // Names each workshop that the fragment matches and that has strays, or is empty if none has.
@@ -123,19 +99,19 @@ fn caution(study: Study, finding: Finding) -> Text {
   words
 }
 
-// A further line, with an unassigned fragment's odd element for its nearest workshop. It's empty
-// for any other fragment, or if no workshop is measured.
-fn hint(profiled: ProfiledStudy, finding: Finding) -> Text {
-  claim (result == "")
+// An unassigned fragment's odd element for its nearest workshop. There's none for any other
+// fragment, or if no workshop is measured.
+fn hint(profiled: ProfiledStudy, finding: Finding) -> Text? {
+  claim (result is none)
     == (finding.comparisons.is_empty()
       or any comparison in finding.comparisons { comparison.verdict is :likely })
 
-  if not finding.workshops(:likely).is_empty() { return "" }
-  comparison = finding.comparisons.first() else return ""
+  if not finding.workshops(:likely).is_empty() { return none }
+  comparison = try finding.comparisons.first()
   study = profiled.study
   odd = profiled.odd_element(finding, comparison)
   name = study.atlas.workshops[comparison.workshop].name
-  "\nmost at odds: {study.elements[odd.element]} {odd.reading.written()} "
+  "most at odds: {study.elements[odd.element]} {odd.reading.written()} "
     + "({name} has {odd.range.lowest.written()} to {odd.range.highest.written()}), "
     + "{odd.remaining.to_fixed(2)} remains"
 }

@@ -1,8 +1,8 @@
 // Marks the strays that still count on the plot, and lists them under the key.
 import markup
 import vectors { vec2 }
+import ./entry
 import ./frame { Frame, Pixel }
-import ./ledger
 import ./marks { Section }
 import ./plot
 import ./screening { WorkshopStray }
@@ -50,7 +50,7 @@ fn draw_row(study: Study, found: WorkshopStray, top: F64) -> Section {
   details = "At {stray.distance.to_fixed(2)} from the kept sherds "
     + "(99% limit {stray.limit.to_fixed(2)}){plot.substitution_note(study, stray.sample)}"
 
-  ledger.draw_entry(summary, details, top, frame.right, at => {
+  entry.draw(summary, [details], top, frame.right, at => {
     "{marks.stray_box(at)}{marks.dot(at, color(study, found), stray.sample.has_substitutes())}"
   })
 }
