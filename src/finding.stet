@@ -129,3 +129,5 @@ pub fn Finding.workshops(self, wanted: Verdict) -> List<Int> {
     .filter(comparison => comparison.verdict == wanted)
     .map(comparison => comparison.workshop)
 }
+
+pub fn Finding.is_lookalike(self) -> Bool { not @workshops(:lookalike).is_empty() }

@@ -1,10 +1,10 @@
-// Draws the fragments over the atlas, and puts their findings into words.
+// Draws the fragments over the atlas.
 import markup
-import ./finding { Finding, Verdict }
+import ./finding { Finding }
 import ./frame { Frame, Pixel }
 import ./marks
-import ./plot
 import ./study { Study }
+import ./wording
 
 // How far inside the plot's edge a fragment is pinned, if it lies off the plot.
 const pin_inset = 10.0
@@ -33,7 +33,7 @@ pub fn place(finding: Finding, view: Frame) -> Place {
 
 fn draw_fragment(study: Study, finding: Finding, view: Frame) -> Html {
   at = place(finding, view)
-  title = "{finding.sample.name}: {conclusion(study, finding)}{remarks(study, finding, view)}"
+  title = wording.summary(study, finding) + wording.remarks(study, finding, at.is_pinned)
   "<g><title>{title}</title>{symbol(finding, at)}</g>\n"
 }
 
@@ -51,42 +51,10 @@ pub fn symbol(finding: Finding, at: Place) -> Html {
     marks.diamond(at.pixel, color(finding), is_hollow)
   }
 
-  if is_lookalike(finding) { "{marks.warning_ring(at.pixel)}{shape}" } else { shape }
+  if finding.is_lookalike() { "{marks.warning_ring(at.pixel)}{shape}" } else { shape }
 }
-
-pub fn is_lookalike(finding: Finding) -> Bool { not finding.workshops(:lookalike).is_empty() }
 
 // Only a likely match takes a workshop's color.
 pub fn color(finding: Finding) -> Text {
   finding.workshops(:likely).first().map(workshop => marks.workshop_color(workshop)) else marks.ink
-}
-
-// Such as "likely Harbour" or "unassigned, only looks like Harbour".
-pub fn conclusion(study: Study, finding: Finding) -> Text {
-  if not is_lookalike(finding) { return assignment(study, finding) }
-  "{assignment(study, finding)}, {warning(study, finding)}"
-}
-
-pub fn assignment(study: Study, finding: Finding) -> Text {
-  claim (result == "unassigned")
-    == every comparison in finding.comparisons { comparison.verdict is not :likely }
-
-  likely = names(study, finding, :likely)
-  if likely.is_empty() { "unassigned" } else { "likely {likely.join(" or ")}" }
-}
-
-pub fn warning(study: Study, finding: Finding) -> Text {
-  "only looks like {names(study, finding, :lookalike).join(" and ")}"
-}
-
-// What else a reader should know, to follow the conclusion. It may be empty.
-pub fn remarks(study: Study, finding: Finding, view: Frame) -> Text {
-  pinned = if place(finding, view).is_pinned { "; off the plot" } else { "" }
-  former = study.set_aside.get(finding.sample.name)
-  origin = former.map(key => "; set aside from {study.workshop_name(key)}") else ""
-  origin + pinned + plot.substitution_note(study, finding.sample)
-}
-
-fn names(study: Study, finding: Finding, verdict: Verdict) -> List<Text> {
-  finding.workshops(verdict).map(workshop => study.atlas.workshops[workshop].name)
 }

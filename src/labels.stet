@@ -13,6 +13,7 @@ import ./plot
 import ./screening { WorkshopStray }
 import ./stray_list
 import ./study { Study }
+import ./wording
 
 const max_label_width = 230.0
 
@@ -100,7 +101,7 @@ fn labels_by_priority(study: Study, view: Frame) -> List<Label> {
 
   // Findings that could mislead come first, and those that say least come last.
   ranked = study.findings.sorted_by(finding => {
-    (not fragments.is_lookalike(finding), finding.workshops(:likely).is_empty())
+    (not finding.is_lookalike(), finding.workshops(:likely).is_empty())
   })
 
   labels + ranked.map(finding => fragment_label(study, finding, view))
@@ -125,20 +126,20 @@ fn stray_label(study: Study, found: WorkshopStray, view: Frame) -> Label {
   Label {
     target: Target { center, radius: 10.0, heading: vec2(1.0, 0.0) },
     name: lines_of(found.stray.sample.name, color),
-    finding: lines_of("stray in {study.workshop_name(found.workshop_key)}", color),
+    finding: lines_of(wording.stray_label(study, found), color),
   }
 }
 
 fn fragment_target(finding: Finding, view: Frame) -> Target {
-  radius = if fragments.is_lookalike(finding) { 13.0 } else { 8.0 }
+  radius = if finding.is_lookalike() { 13.0 } else { 8.0 }
   Target { center: fragments.place(finding, view).pixel, radius, heading: vec2(1.0, 0.0) }
 }
 
 fn fragment_label(study: Study, finding: Finding, view: Frame) -> Label {
   color = fragments.color(finding)
-  var lines = lines_of(fragments.assignment(study, finding), color)
-  if fragments.is_lookalike(finding) {
-    lines += lines_of(fragments.warning(study, finding), marks.warning)
+  var lines = lines_of(wording.assignment(study, finding), color)
+  if finding.is_lookalike() {
+    lines += lines_of(wording.warning(study, finding), marks.warning)
   }
 
   name = lines_of(finding.sample.name, color)

@@ -9,6 +9,7 @@ import ./frame { Frame }
 import ./marks { Section, muted }
 import ./profile { ProfiledStudy }
 import ./study { Study }
+import ./wording
 
 const heading_height = 46.0
 const strip_left = 660.0
@@ -70,11 +71,8 @@ fn draw_heading(rows_top: F64, bottom: F64) -> Html {
 
 fn draw_row(profiled: ProfiledStudy, finding: Finding, view: Frame, top: F64) -> Section {
   study = profiled.study
-  summary = "{finding.sample.name}: {fragments.conclusion(study, finding)}"
-  var details: List<Text> = [
-    nearest(study, finding) + fragments.remarks(study, finding, view) + caution(study, finding),
-  ]
-  if hint(profiled, finding) is some(line) { details.push(line) }
+  summary = wording.summary(study, finding)
+  details = wording.details(profiled, finding, fragments.place(finding, view).is_pinned)
   words = entry.draw(summary, details, top, strip_left - 20.0, pixel => {
     fragments.symbol(finding, Place { pixel, is_pinned: false })
   })
@@ -85,61 +83,11 @@ fn draw_row(profiled: ProfiledStudy, finding: Finding, view: Frame, top: F64) ->
   Section { drawn: "{words.drawn}{dots}\n", bottom: words.bottom }
 }
 
-// Names each workshop that the fragment matches and that has strays, or is empty if none has.
-fn caution(study: Study, finding: Finding) -> Text {
-  var words = ""
-  for position in finding.workshops(:likely) {
-    workshop = study.atlas.workshops[position]
-    count = study.strays_counted_in(workshop)
-    if count == 0 { continue }
-    strays = count.with_noun("stray sherd", "stray sherds")
-    words.add("; matches {workshop.name}, which has {strays}")
-  }
-
-  words
-}
-
-// An unassigned fragment's odd element for its nearest workshop. There's none for any other
-// fragment, or if no workshop is measured.
-fn hint(profiled: ProfiledStudy, finding: Finding) -> Text? {
-  claim (result is none)
-    == (finding.comparisons.is_empty()
-      or any comparison in finding.comparisons { comparison.verdict is :likely })
-
-  if not finding.workshops(:likely).is_empty() { return none }
-  comparison = try finding.comparisons.first()
-  study = profiled.study
-  odd = profiled.odd_element(finding, comparison)
-  name = study.atlas.workshops[comparison.workshop].name
-  "most at odds: {study.elements[odd.element]} {odd.reading.written()} "
-    + "({name} has {odd.range.lowest.written()} to {odd.range.highest.written()}), "
-    + "{odd.remaining.to_fixed(2)} remains"
-}
-
-fn nearest(study: Study, finding: Finding) -> Text {
-  claim if finding.comparisons.size > 0 {
-    result == "Nearest is {measurement(study, finding.comparisons[0])}"
-  }
-
-  comparison = finding.comparisons.first() else return "No workshop has enough sherds to measure"
-  "Nearest is {measurement(study, comparison)}"
-}
-
-fn measurement(study: Study, comparison: Comparison) -> Text {
-  claim result.starts_with(study.atlas.workshops[comparison.workshop].name)
-  claim result.ends_with(
-    ", at {comparison.distance.to_fixed(2)} (limit {comparison.limit.to_fixed(2)})"
-  )
-
-  name = study.atlas.workshops[comparison.workshop].name
-  "{name}, at {comparison.distance.to_fixed(2)} (limit {comparison.limit.to_fixed(2)})"
-}
-
 fn draw_distance(study: Study, comparison: Comparison, y: F64) -> Html {
   at = vec2(strip_position(comparison.remoteness()), y)
   ring: Html = if comparison.verdict is :lookalike { marks.warning_ring(at) } else { "" }
   dot = marks.dot(at, marks.workshop_color(comparison.workshop), false)
-  "<g><title>{measurement(study, comparison)}</title>{ring}{dot}</g>"
+  "<g><title>{wording.measurement(study, comparison)}</title>{ring}{dot}</g>"
 }
 
 expect strip_position(each(0.0, 0.25)) == strip_left

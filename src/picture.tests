@@ -1,6 +1,7 @@
 import ./axes { NoAxes }
 import ./generated { OddRow, odd_file }
 import ./samples { bay_and_ridge, one_stray, row_like, study_of, three_strays, valley }
+import ./wording
 
 fn picture_of(text: Str) -> Text { render(study_of(text)) }
 
@@ -235,13 +236,14 @@ test "however long the names are, the page prints each finding and note whole" (
   labeled = printed(layer(picture, "labels"))
   for finding in study.findings {
     name = finding.sample.name
-    expect listing.contains(unspaced("{name}: {fragments.conclusion(study, finding)} Nearest is"))
+    expect listing.contains(unspaced("{name}: {wording.conclusion(study, finding)} Nearest is"))
     limit = finding.comparisons[0].limit.to_fixed(2)
-    expect listing.contains(unspaced("(limit {limit}){fragments.remarks(study, finding, view)}"))
+    remarks = wording.remarks(study, finding, fragments.place(finding, view).is_pinned)
+    expect listing.contains(unspaced("(limit {limit}){remarks}"))
 
     // A label may be left out, or be just a name, but it never gives a part of a finding.
     if labeled.contains(unspaced("{name} likely")) {
-      expect labeled.contains(unspaced(name + fragments.assignment(study, finding)))
+      expect labeled.contains(unspaced(name + wording.assignment(study, finding)))
     }
   }
 

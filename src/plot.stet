@@ -7,7 +7,7 @@ import ./frame { Frame, Pixel, bottom, left, right, top }
 import ./marks { muted }
 import ./outline { Outline }
 import ./study { Study }
-import ./survey { Sample }
+import ./wording
 
 const max_arrow_pixels = 280.0
 
@@ -58,12 +58,6 @@ pub fn arrow_tips(study: Study, view: Frame) -> List<Pixel> {
   steps.map(step => origin(view) + step * stretch)
 }
 
-// Says which of a sample's readings are substituted, or is empty if none is.
-pub fn substitution_note(study: Study, sample: Sample) -> Text {
-  if not sample.has_substitutes() { return "" }
-  "; substituted: {survey.substituted_in([sample], study.elements).join(", ")}"
-}
-
 fn draw_grid(view: Frame) -> Html {
   (across, up) = view.ticks()
   var parts = List<Html>()
@@ -104,6 +98,6 @@ fn draw_sherd(study: Study, sherd: Sherd, workshop: Str, view: Frame, color: Str
   }
 
   dot = marks.dot(view.pixel(sherd.point), color, sherd.sample.has_substitutes())
-  note = substitution_note(study, sherd.sample)
+  note = wording.substitution_note(study, sherd.sample)
   "<g><title>{sherd.sample.name}: from {workshop}{note}</title>{dot}</g>\n"
 }

@@ -4,10 +4,10 @@ import vectors { vec2 }
 import ./entry
 import ./frame { Frame, Pixel }
 import ./marks { Section }
-import ./plot
 import ./screening { WorkshopStray }
 import ./strays { Stray }
 import ./study { Study }
+import ./wording
 
 const heading_height = 30.0
 
@@ -43,14 +43,9 @@ pub fn draw(study: Study, top: F64) -> Section {
 }
 
 fn draw_row(study: Study, found: WorkshopStray, top: F64) -> Section {
-  stray = found.stray
-  likely = study.screening.likely_workshops(stray.sample)
-  finding = if likely.is_empty() { "matches no workshop" } else { "likely {likely.join(" or ")}" }
-  summary = "{stray.sample.name}: stray in {study.workshop_name(found.workshop_key)}, {finding}"
-  details = "At {stray.distance.to_fixed(2)} from the kept sherds "
-    + "(99% limit {stray.limit.to_fixed(2)}){plot.substitution_note(study, stray.sample)}"
-
+  summary = wording.stray_summary(study, found)
+  details = wording.stray_details(study, found.stray)
   entry.draw(summary, [details], top, frame.right, at => {
-    "{marks.stray_box(at)}{marks.dot(at, color(study, found), stray.sample.has_substitutes())}"
+    "{marks.stray_box(at)}{marks.dot(at, color(study, found), found.stray.sample.has_substitutes())}"
   })
 }
