@@ -61,9 +61,19 @@ pub fn Atlas.fit(groups: [Group]) -> Atlas {
 
   margin = margin_share * (high - low).max_abs_component()
   workshops = groups.map(group => place_workshop(group, axes, margin))
+  positions = positions_by_key(workshops)
+  Atlas { axes, workshops, low, high, positions }
+}
+
+fn positions_by_key(workshops: [Workshop]) -> Map<Text, Int> {
+  claim every workshop in workshops { result.has(workshop.key) }
+  claim every key, position in result {
+    0 <= position < workshops.size and workshops[position].key == key
+  }
+
   var positions = Map<Text, Int>()
   for position, workshop in workshops { positions[workshop.key] = position }
-  Atlas { axes, workshops, low, high, positions }
+  positions
 }
 
 // Where the workshop that has this key is in `workshops`.

@@ -19,7 +19,7 @@ pub fn Origin.of(cell: Str) -> Origin {
 }
 
 // Leaves out case, invisible characters, and the kind and number of spaces between words.
-fn key_of(name: Str) -> Text {
+pub fn key_of(name: Str) -> Text {
   claim if name == "" { result == "" }
 
   if name.is_empty() { return "" }  // The calls below make no claim about an empty text.

@@ -155,7 +155,8 @@ fn Sheet.new(header: [Text], line: Int) -> Sheet {
 spec fn is_read_from(row: Row, cells: [Text], header: [Text], elements: [Text]) -> Bool {
   2 <= cells.size == header.size
     and row.sample.name == cells[0]
-    and row.origin == Origin.of(cells[1])
+    and row.origin.cell == cells[1]
+    and row.origin.key == origin.key_of(cells[1])
     and row.sample.readings.size == elements.size
     and every position in 2..cells.size {
       elements.has(header[position]) and every index, reading in row.sample.readings {
