@@ -50,8 +50,7 @@ None.
 
 **Matches**
 - A workshop with fewer than about three sherds for each element is still measured, with the shortfall
-  made up by assuming that its elements vary independently. Its limit is then approximate, and a
-  workshop of three accepts about 9 in 10 of its own pots.
+  made up by assuming that its elements vary independently. Its limit is then approximate.
 - No reading is trusted to better than 1%, so even identical sherds have a little spread.
 - The verdict is reached before rounding, so a distance and its limit can both print as 5.74 and not
   match.
