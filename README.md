@@ -178,7 +178,7 @@ Stet's prover shows that these rules hold for any readings, in every run that fi
 
 - **Reading.** Each cell of a row becomes the reading of the element that heads its column, and counts
   as substituted just if it begins with `<`. A row of unknown origin is a fragment, and is in no workshop.
-- **Fragments change nothing else.** The axes, outlines and limits come from the known sherds alone, and
+- **Fragments never move the axes.** The axes, outlines and limits come from the known sherds alone, and
   no fragment changes another's finding.
 - **The order of rows doesn't matter.** The same rows in any order give the same workshops and fragments,
   from which everything else is made. With `--set-aside`, that's only tested.
@@ -188,7 +188,8 @@ Stet's prover shows that these rules hold for any readings, in every run that fi
 - **Substituted readings.** Each row of `--distances` and `--strays` names just the elements that are
   substituted in its sample and in its workshop's sherds, which for `--strays` are the kept ones.
 - **Strays.** A workshop's strays are found from its own sherds alone, and each is beyond the kept
-  sherds' 99% limit. If they still count, the warning is given their number before any output.
+  sherds' 99% limit. If they still count, the step that warns of them is given their number before the
+  picture, `--distances` or `--why` is printed or saved.
 - **Setting aside.** Nothing is set aside unless you ask. If you do, the axes, outlines, distances and
   findings are those of the same rows with the strays' workshop cells emptied.
 - **The odd element** leaves the least of the remainders that are worked out, ties apart. What remains is
@@ -198,8 +199,8 @@ Stet's prover shows that these rules hold for any readings, in every run that fi
 The proofs stop short of the following, which are only tested.
 
 - **The arithmetic** of the log ratios, axes, distances, limits, outlines and remainders is compared with
-  a separate version of METHOD.md in Python. So is the choice of which sherds are kept, and so whether
-  strays are found at all.
+  a separate version of METHOD.md in Python. So are whether a point is inside an outline, and which
+  sherds are kept, which decides whether strays are found at all.
 - **The finished picture and tables** are only tested, since the proofs are about their parts, such as a
   row or a symbol. That includes the colors, labels and key, which workshops the picture names, all that
   it says about strays, and the printing of the warning.
